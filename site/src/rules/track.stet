@@ -1,0 +1,55 @@
+// A day's track is where the cat lies at each minute. An answer is judged by its track alone.
+import ./calendar { Minute, twin_day }
+import ./room { Spot, beam_at, nap_at, tile }
+import ./sun { Home }
+
+// Two cats that are this close are lying on top of each other.
+pub const tolerance = tile / 2
+
+pub data Nap { minute: Minute, spot: Spot }
+
+pub fn track_of(home: Home) -> List<Nap> {
+  claim every nap in result { nap_at(home, nap.minute) == nap.spot }
+
+  var naps = List<Nap>()
+  for minute in -720..720 {
+    if nap_at(home, minute) is some(spot) { naps.push(Nap { minute, spot }) }
+  }
+
+  naps
+}
+
+pub fn are_close(a: Spot?, b: Spot?) -> Bool {
+  a is some(one) and b is some(other) and one.squared_distance(other) <= tolerance * tolerance
+}
+
+// This compares the beams and not the cats. Otherwise a near twin would be refused because its cat
+// got up a minute sooner.
+pub fn agree_at(a: Home, b: Home, minute: Minute) -> Bool {
+  are_both_out = nap_at(a, minute) is none and nap_at(b, minute) is none
+  are_both_out or are_close(beam_at(a, minute), beam_at(b, minute))
+}
+
+pub fn is_same_track(a: Home, b: Home) -> Bool {
+  claim result == every minute in -720..720 { agree_at(a, b, minute) }
+
+  for minute in -720..720 {
+    if not agree_at(a, b, minute) { return false }
+  }
+
+  true
+}
+
+// Nobody loses with the true answer, or with the other date that no snapshot could tell from it.
+pub proof fn right_answers_pass(home: Home) {
+  claim is_same_track(home, home)
+  claim is_same_track(home, Home { ..home, day: twin_day(home.day) })
+}
+
+// No snapshot of the cat could show an accepted answer to be out by more than 20 cm.
+pub proof fn wrong_answers_fail(home: Home, answer: Home, minute: Minute) {
+  require is_same_track(home, answer)
+  claim if nap_at(home, minute) is some(cat) {
+    beam_at(answer, minute) is some(beam) and cat.squared_distance(beam) <= 20 * 20
+  }
+}
