@@ -1,4 +1,5 @@
 // The room, which is the same in every home, and where the cat lies in it. Lengths are centimeters.
+import json { Json }
 import ./calendar { Minute }
 import ./sun { Home, sun_at }
 
@@ -23,7 +24,7 @@ type Length = Int where -reach <= it <= reach
 
 // A point at the level of the floor, measured from the foot of the window. For someone who is
 // looking at the window, x runs to the right and y runs toward them.
-pub data Spot { x: Length, y: Length }
+pub data Spot is Json { x: Length, y: Length }
 
 pub fn Spot.squared_distance(self, other: Spot) -> Int {
   (@x - other.x) * (@x - other.x) + (@y - other.y) * (@y - other.y)

@@ -1,5 +1,6 @@
 // The one sun that lights both the snapshots and the model room. The Earth's orbit is taken to be a
 // circle, and the air bends no light.
+import json { Json }
 import math { tau }
 import ./calendar { Day, Minute, days_from_solstice, days_in_year }
 
@@ -13,7 +14,7 @@ pub type Latitude = Int where -max_latitude <= it <= max_latitude
 pub type Bearing = Int where 0 <= it < 360
 
 // All that there is to find out, and all that the dials set. The window looks out toward `facing`.
-pub data Home { latitude: Latitude, day: Day, facing: Bearing }
+pub data Home is Json { latitude: Latitude, day: Day, facing: Bearing }
 
 // The direction of the sun, as a unit vector, for someone who is looking out of the window.
 pub data Sun { right: F64, ahead: F64, up: F64 }

@@ -1,0 +1,100 @@
+// A case is all that the player has done to find one cat.
+import json { Json }
+import ./calendar { Minute }
+import ./deal { CatNumber, Puzzle }
+import ./room { Spot }
+import ./sun { Home }
+import ./track { is_same_track }
+
+// A snapshot keeps only its time. What it shows comes from `nap_at`, as the model room does.
+pub data Snapshot is Json { key minute: Minute, mark: Spot? = none }
+
+pub type Status = open | solved(Home) | given_up
+pub Status is Json
+
+pub type Case {
+  pub readonly number: CatNumber,
+  pub readonly snapshots: List<Snapshot> = [],
+  pub readonly wrong_answers: List<Home> = [],
+  pub readonly has_used_chart: Bool = false,
+  pub readonly status: Status = :open,
+}
+  // Nobody is charged twice for the same snapshot.
+  // allow(slow-guard): Snapshots are asked for by hand, so there are only a few.
+  claim every later in 0..@snapshots.size {
+    every earlier in 0..later { @snapshots[earlier].minute != @snapshots[later].minute }
+  }
+
+pub Case is Json
+
+pub fn Case.new(number: CatNumber) -> Case { Case { number } }
+
+pub fn Case.is_open(self) -> Bool { @status is :open }
+
+pub fn Case.has_snapshot(self, minute: Minute) -> Bool {
+  @snapshots.any(snapshot => snapshot.minute == minute)
+}
+
+// This is the score, and fewer is better.
+pub fn Case.clues(self) -> Int {
+  @snapshots.size + @wrong_answers.size + (if @has_used_chart { 1 } else { 0 })
+}
+
+pub fn Case.paws(self) -> Int {
+  if @status is :solved(_) { paws_for(@clues()) } else { 0 }
+}
+
+// A snapshot gives two measurements and there are three dials, so two is the fewest without luck.
+table paws_for(clues: Int) -> Int {
+  0..=2 => 3
+  3..=4 => 2
+  else  => 1
+}
+
+pub fn Case.ask(edit self, minute: Minute) {
+  claim if old @is_open() and not old @has_snapshot(minute) {
+    @snapshots == old @snapshots + [Snapshot { minute }] and @clues() == old @clues() + 1
+  } else {
+    identical(self, old self)
+  }
+
+  if @is_open() and not @has_snapshot(minute) { @snapshots.push(Snapshot { minute }) }
+}
+
+pub fn Case.mark(edit self, minute: Minute, spot: Spot) {
+  claim @clues() == old @clues()
+  claim old @is_open() or identical(self, old self)
+
+  index = @snapshots.find_where(snapshot => snapshot.minute == minute) else return
+  if @is_open() { @snapshots[index].mark = spot }
+}
+
+pub fn Case.answer(edit self, puzzle: Puzzle, answer: Home) {
+  require puzzle.number == @number
+  claim if old @is_open() {
+    @status == if is_same_track(puzzle.home, answer) { Status.solved(answer) } else { Status.open }
+  }
+
+  claim if @is_open() { @wrong_answers.has(answer) }
+  claim if not @is_open() or old @wrong_answers.has(answer) { @clues() == old @clues() }
+  claim old @is_open() or identical(self, old self)
+
+  if not @is_open() { return }
+  if is_same_track(puzzle.home, answer) {
+    @status = :solved(answer)
+  } else if not @wrong_answers.has(answer) {
+    @wrong_answers.push(answer)
+  }
+}
+
+pub fn Case.use_chart(edit self) {
+  claim old @is_open() or identical(self, old self)
+
+  if @is_open() { @has_used_chart = true }
+}
+
+pub fn Case.give_up(edit self) {
+  claim old @is_open() or identical(self, old self)
+
+  if @is_open() { @status = :given_up }
+}
