@@ -4,7 +4,7 @@ import ./room { Spot, beam_at, nap_at, tile }
 import ./sun { Home }
 
 // Two cats that are this close are lying on top of each other.
-pub const tolerance = tile / 2
+pub const tolerance = tile / 4
 
 pub data Nap { minute: Minute, spot: Spot }
 
@@ -46,10 +46,10 @@ pub proof fn right_answers_pass(home: Home) {
   claim is_same_track(home, Home { ..home, day: twin_day(home.day) })
 }
 
-// No snapshot of the cat could show an accepted answer to be out by more than 20 cm.
+// No snapshot of the cat could show an accepted answer to be out by more than 10 cm.
 pub proof fn wrong_answers_fail(home: Home, answer: Home, minute: Minute) {
   require is_same_track(home, answer)
   claim if nap_at(home, minute) is some(cat) {
-    beam_at(answer, minute) is some(beam) and cat.squared_distance(beam) <= 20 * 20
+    beam_at(answer, minute) is some(beam) and cat.squared_distance(beam) <= 10 * 10
   }
 }

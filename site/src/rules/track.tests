@@ -11,9 +11,9 @@ test "a track has every minute at which the cat is on the floor" {
   expect track_of(Home { ..bordeaux, facing: 0 }).is_empty()
 }
 
-test "half a tile is close, and any more isn't" {
-  expect are_close(Spot { x: 0, y: 0 }, Spot { x: 12, y: 16 })
-  expect not are_close(Spot { x: 0, y: 0 }, Spot { x: 1, y: 20 })
+test "a quarter of a tile is close, and any more isn't" {
+  expect are_close(Spot { x: 0, y: 0 }, Spot { x: 6, y: 8 })
+  expect not are_close(Spot { x: 0, y: 0 }, Spot { x: 1, y: 10 })
   expect not are_close(Spot { x: 0, y: 0 }, none)
 }
 
