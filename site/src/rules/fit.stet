@@ -1,0 +1,59 @@
+// How well a model fits the player's marks. Nothing here can see the real home.
+import ./calendar { Day, Minute, days_in_year, june_solstice }
+import ./case { Snapshot }
+import ./room { Spot, beam_at }
+import ./sun { Home, Latitude, max_latitude }
+
+// A model whose cat is within this many centimeters of a mark is said to be on it.
+pub const snug = 3
+
+pub data Mark { minute: Minute, spot: Spot }
+
+pub fn marks_of(snapshots: [Snapshot]) -> List<Mark> {
+  snapshots.filter_map(snapshot => Mark { minute: snapshot.minute, spot: try snapshot.mark })
+}
+
+// How many centimeters the model's beam is from the mark. It's none if the model's sun is down.
+pub fn gap(model: Home, mark: Mark) -> Int? {
+  (try beam_at(model, mark.minute)).distance(mark.spot).round().to_int()
+}
+
+pub fn widest_gap(model: Home, marks: [Mark]) -> Int? {
+  var widest = 0
+  for mark in marks { widest = max(widest, try gap(model, mark)) }
+  widest
+}
+
+// Turning the window swings every beam about the window's foot. So the best turn is the mean angle
+// between the beams and their marks, with the long ones counting for more.
+fn turned_to_fit(latitude: Latitude, day: Day, marks: [Mark]) -> Home? {
+  var sine = 0, cosine = 0
+  for mark in marks {
+    beam = try beam_at(Home { latitude, day, facing: 0 }, mark.minute)
+    sine += mark.spot.x * beam.y - mark.spot.y * beam.x
+    cosine += mark.spot.x * beam.x + mark.spot.y * beam.y
+  }
+
+  turn = try F64(sine).atan2(F64(cosine)).to_degrees().round().to_int()
+  Home { latitude, day, facing: turn.floor_mod(360) }
+}
+
+pub data Candidate { home: Home, gap: Int }
+
+pub const chart_step = 2
+pub const widest_charted_gap = 12
+
+// The homes that come near to explaining the marks, best first. Only the half year after the June
+// solstice is searched, since each day in it stands for its twin too.
+pub fn candidates(marks: [Mark]) -> List<Candidate> {
+  var found = List<Candidate>()
+  for latitude in -max_latitude..=max_latitude {
+    for day in june_solstice..=june_solstice + days_in_year / 2 by chart_step {
+      home = turned_to_fit(latitude, day, marks) else continue
+      widest = widest_gap(home, marks) else continue
+      if widest <= widest_charted_gap { found.push(Candidate { home, gap: widest }) }
+    }
+  }
+
+  found.sorted_by(candidate => candidate.gap)
+}
