@@ -1,4 +1,3 @@
-import ./calendar { Minute, june_solstice }
 import ./sun { Home, sun_at }
 
 // At noon on this day the sun is 45 degrees up, and the window's middle is a meter from the floor.

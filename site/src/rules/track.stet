@@ -19,6 +19,18 @@ pub fn track_of(home: Home) -> List<Nap> {
   naps
 }
 
+// The track, cut wherever the cat leaves. A high noon sun can break a day's naps in two.
+pub fn stretches_of(home: Home) -> List<List<Nap>> {
+  var stretches = List<List<Nap>>(), previous: Minute? = none
+  for nap in track_of(home) {
+    if previous != nap.minute - 1 { stretches.push([]) }
+    stretches[stretches.size - 1].push(nap)
+    previous = nap.minute
+  }
+
+  stretches
+}
+
 pub fn are_close(a: Spot?, b: Spot?) -> Bool {
   a is some(one) and b is some(other) and one.squared_distance(other) <= tolerance * tolerance
 }

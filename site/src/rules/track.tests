@@ -41,3 +41,10 @@ test "a room that gets no sun doesn't pass for one that does" {
 test "a day and its twin have exactly the same track" (home: Home) {
   expect track_of(home) == track_of(Home { ..home, day: twin_day(home.day) })
 }
+
+test "a tropical summer has a morning nap and an afternoon one" {
+  expect stretches_of(bordeaux) == [track_of(bordeaux)]
+  stretches = stretches_of(Home { latitude: 20, day: 171, facing: 0 })
+  expect stretches.size == 2
+  expect stretches[0].all(nap => nap.minute < 0) and stretches[1].all(nap => nap.minute > 0)
+}

@@ -1,0 +1,53 @@
+// The model room is drawn as a blueprint.
+import browser
+import ../rules/calendar { Minute }
+import ../rules/sun { Home, sun_at }
+import ../rules/track { Nap, stretches_of }
+import ./camera { on_floor }
+import ./interior { Finish, glass, paint_floor, paint_frame, paint_walls }
+import ./pen { Pen, Point, blueprint, chalk, dot, fill_shape, label, line }
+import ./sunlight { is_shining_in, paint_patch, paint_shaft }
+
+const finish = Finish {
+  wall: "#1d4272",
+  side_wall: "#153156",
+  trim: "#6f9bcb",
+  light_tile: "#22508a",
+  dark_tile: "#1e487d",
+  grout: "#4f7fb5",
+  lettering: "#a9c6e6",
+}
+
+pub data ModelRoom { home: Home, minute: Minute }
+
+pub fn paint_model_room(pen: Pen, model: ModelRoom) {
+  sun = sun_at(model.home, model.minute)
+  paint_walls(pen, finish)
+  paint_floor(pen, finish)
+  fill_shape(pen, glass(), if is_shining_in(sun) { "#ffe9b0" } else { "#12294a" })
+  paint_frame(pen, finish)
+  paint_patch(pen, sun, "#ffd880d0")
+  paint_shaft(pen, sun)
+  for stretch in stretches_of(model.home) { paint_stretch(pen, stretch) }
+}
+
+fn paint_stretch(pen: Pen, naps: [Nap]) {
+  points = path_of(naps)
+  line(pen, points, blueprint, 5.0)
+  line(pen, points, chalk, 2.0)
+  for nap in naps.filter(it => it.minute % 60 == 0) {
+    point = on_floor(nap.spot)
+    dot(pen, point, 3.5, chalk)
+    label(pen, "{12 + nap.minute / 60}", point + Point(10.0, 13.0), 13, chalk, halo: blueprint)
+  }
+}
+
+// Spots are rounded to centimeters, so a line through every one of them would look ragged.
+pub fn path_of(naps: [Nap]) -> List<Point> {
+  var points = List<Point>()
+  for index, nap in naps {
+    if index % 15 == 0 or index == naps.size - 1 { points.push(on_floor(nap.spot)) }
+  }
+
+  points
+}

@@ -1,0 +1,40 @@
+import browser
+import ../art/pen { Pen, Point }
+
+// Pictures are painted at twice their size, to be sharp on dense screens.
+const sharpness = 2.0
+
+// A canvas that's painted again whenever its scene changes.
+pub view Picture<T: Equal + Copy + Owned>(
+  scene: T,
+  width: F64,
+  height: F64,
+  on.paint: Pen,
+  ...canvas,
+) {
+  var pen: Pen? = none
+
+  task repaint {
+    restart on scene, @pen is none
+
+    context = @pen else return
+    context.set_transform(sharpness, 0, 0, sharpness, 0, 0)
+    context.clear_rect(0, 0, width, height)
+    context.line_cap = :round
+    context.line_join = :round
+    on.paint(context)
+  }
+
+  <canvas
+    role="img"
+    width={width * sharpness}
+    height={height * sharpness}
+    on.mount={@pen = element.get_context("2d")}
+    ...
+  ></canvas>
+}
+
+// Where the pointer is in a picture that's `width` across, however large it's shown.
+pub fn pointer_in(event: PointerEvent, width: F64) -> Point {
+  Point(event.x, event.y) * (width / event.width)
+}
