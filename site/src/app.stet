@@ -1,5 +1,6 @@
 import ./art/camera
 import ./art/model_room { ModelRoom, paint_model_room }
+import ./art/photo { Photo, paint_photo }
 import ./rules/calendar { Minute, clock_text }
 import ./rules/sun { Home }
 import ./views/picture { Picture }
@@ -8,8 +9,16 @@ var minute: Minute = 0
 
 view Page() {
   live model = ModelRoom { home: Home { latitude: 45, day: 80, facing: 180 }, minute: @minute }
+  live photo = Photo { home: @model.home, minute: @minute, coat: :ginger }
 
   <main class="flow narrow">
+    <Picture
+      scene={@photo}
+      width={camera.width}
+      height={camera.height}
+      aria-label="The real room"
+      on.paint={paint_photo(value, @photo)}
+    />
     <Picture
       scene={@model}
       width={camera.width}
