@@ -27,22 +27,14 @@ fn fur_of(coat: Coat) -> Fur {
   }
 }
 
-// `pose` can be any number, and decides which way the cat faces and where its tail is. `breath`
-// goes from -1 to 1.
-pub fn paint_cat(
-  pen: Pen,
-  coat: Coat,
-  center: Point,
-  scale: F64,
-  pose: Int = 0,
-  breath: F64 = 0.0,
-) {
+// `pose` can be any number, and decides which way the cat faces and where its tail is.
+pub fn paint_cat(pen: Pen, coat: Coat, center: Point, scale: F64, pose: Int = 0) {
   fur = fur_of(coat)
   pen.save()
   pen.translate(center.x, center.y)
   pen.scale(if pose.floor_mod(2) == 0 { scale } else { -scale }, scale)
   oval(pen, Point(0.0, 8.0), 30.0, 13.0, "#3a1c1040")
-  paint_body(pen, fur, breath)
+  paint_body(pen, fur)
   paint_tail(pen, fur, pose.floor_mod(3) == 2)
   blob(pen, Point(-21.0, 13.0), 5.5, 3.2, fur.bib)
   blob(pen, Point(-10.0, 14.0), 5.5, 3.2, fur.bib)
@@ -57,10 +49,9 @@ fn blob(pen: Pen, center: Point, across: F64, down: F64, color: Str) {
   stroke(pen, edge, 0.7)
 }
 
-fn paint_body(pen: Pen, fur: Fur, breath: F64) {
+fn paint_body(pen: Pen, fur: Fur) {
   pen.save()
   pen.translate(0, 14)
-  pen.scale(1, 1.0 + 0.03 * breath)
   blob(pen, Point(2.0, -16.0), 24.0, 17.0, fur.body)
   pen.clip()
   if fur.stripes is some(color) {

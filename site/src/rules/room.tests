@@ -1,3 +1,4 @@
+import ./calendar { earliest, latest }
 import ./sun { Home, sun_at }
 
 // At noon on this day the sun is 45 degrees up, and the window's middle is a meter from the floor.
@@ -36,4 +37,11 @@ test "tiles are named from the window's left corner" {
   expect Spot { x: -1, y: 79 }.tile_name() == "E2"
   expect Spot { x: 0, y: 80 }.tile_name() == "F3"
   expect Spot { x: 200, y: 320 }.tile_name() == "J8"
+}
+
+test "even under the midnight sun, no cat naps before the clock starts or after it stops" {
+  for facing in 0..360 {
+    home = Home { latitude: 70, day: 171, facing }
+    expect nap_at(home, earliest) is none and nap_at(home, latest) is none
+  }
 }

@@ -1,14 +1,14 @@
 import browser
+import ../art/camera
 import ../art/pen { Pen, Point }
 
-// Pictures are painted at twice their size, to be sharp on dense screens.
-const sharpness = 2.0
-
-// A canvas that's painted again whenever its scene changes.
+// A canvas that's painted again whenever its scene changes. It's the size of a room unless it's
+// given another, and has `sharpness` pixels across each unit of that size.
 pub view Picture<T: Equal + Copy + Owned>(
   scene: T,
-  width: F64,
-  height: F64,
+  width: F64 = camera.width,
+  height: F64 = camera.height,
+  sharpness: F64 = 2.0,
   on.paint: Pen,
   ...canvas,
 ) {

@@ -1,0 +1,55 @@
+// The page's state: which cat is being looked for, its case, and the clock.
+import router
+import storage
+import ./rules/calendar { Minute }
+import ./rules/casebook { Casebook }
+import ./rules/deal { CatNumber, deal }
+import ./rules/room { nap_at }
+
+live saved = storage.slot("cases", Casebook {})
+
+// This is fixed as the page opens, so that solving a case doesn't move straight on to the next.
+var resumed = @saved.value.cat_to_resume()
+
+pub live number = linked_cat() else @resumed
+pub live puzzle = deal(@number)
+pub live name = @puzzle.name()
+pub live case = @saved.value.case_for(@number)
+
+// These are none until the player has picked a snapshot or moved the clock.
+var picked_snapshot: Minute? = none
+var picked_minute: Minute? = none
+
+pub live snapshot =
+  @case.snapshots.first_where(it => it.minute == @picked_snapshot) else @case.snapshots.last()
+
+pub live cat_in_snapshot = if @snapshot is some(it) {
+  nap_at(@puzzle.home, it.minute)
+} else {
+  none
+}
+
+// One clock lights the model room and times the next snapshot.
+pub live minute = @picked_minute else @snapshot?.minute else @puzzle.tip
+
+task forget_picks {
+  restart on @number
+
+  @picked_snapshot = none
+  @picked_minute = none
+}
+
+fn linked_cat() -> CatNumber? { CatNumber.of(try (try router.query("cat")).to_int()) }
+
+pub fn set_clock(time: Minute) { @picked_minute = time }
+
+pub fn show_snapshot(time: Minute) {
+  @picked_snapshot = time
+  @picked_minute = time
+}
+
+pub fn ask_for_snapshot() {
+  (cat, time) = (@number, @minute)
+  @saved.change(book => book.change(cat, it => it.ask(time)))
+  show_snapshot(time)
+}

@@ -1,0 +1,25 @@
+// Steps and questions that the page tests share. The first cat, Miso, lives at 39°N on 14
+// September, behind a window that faces 187°.
+import test_tabs { BrowserTab, TestColor, css, role }
+import ./art/camera { on_floor }
+import ./art/pen { Point }
+import ./rules/room { Spot }
+
+pub fn ask_at(tab: BrowserTab, minute: Int) {
+  tab.type("Time of day", "{minute}")
+  tab.click("Ask for a snapshot")
+}
+
+pub fn album(tab: BrowserTab) -> List<Text> { tab.texts(css(".album button")) }
+
+// Where a spot on the floor is shown, in pixels from the corner of a room's picture.
+pub fn pixel_of(tab: BrowserTab, picture: Str, x: Int, y: Int) -> Point {
+  on_floor(Spot { x, y }) * (tab.bounding_box(role(:img, picture)).width / camera.width)
+}
+
+pub fn floor_color(tab: BrowserTab, picture: Str, x: Int, y: Int) -> TestColor {
+  pixel = pixel_of(tab, picture, x, y)
+  tab.color_at(role(:img, picture), pixel.x, pixel.y)
+}
+
+pub fn hex(color: TestColor) -> Text { "#{color.r.hex(2)}{color.g.hex(2)}{color.b.hex(2)}" }

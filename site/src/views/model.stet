@@ -1,0 +1,29 @@
+// The half of the page where the player tries out homes.
+import ../art/model_room { ModelRoom, paint_model_room }
+import ../game
+import ../rules/calendar { clock_text }
+import ../rules/room { nap_at }
+import ../rules/sun { Home, sun_at }
+import ./picture { Picture }
+
+pub view Model() {
+  live scene = ModelRoom { home: Home { latitude: 45, day: 80, facing: 180 }, minute: game.minute }
+
+  <section class="pane" aria-label="Model">
+    <div class="stage model">
+      <Picture
+        scene={@scene}
+        aria-label="The model room"
+        on.paint={paint_model_room(value, @scene)}
+      />
+      <p class="tag"><b>"Model at {clock_text(@scene.minute)}"</b>" {describe(@scene)}"</p>
+    </div>
+  </section>
+}
+
+fn describe(scene: ModelRoom) -> Text {
+  sun = sun_at(scene.home, scene.minute)
+  if nap_at(scene.home, scene.minute) is some(spot) { return "Sunbeam on {spot.tile_name()}" }
+  if sun.up <= 0.0 { return "The sun is down" }
+  if sun.ahead <= 0.0 { "The sun is behind the house" } else { "The beam is against a wall" }
+}

@@ -1,0 +1,50 @@
+.greeting {
+  position: absolute;
+  inset: 7% 56% auto 5.5%;
+  display: grid;
+  gap: 2.4cqw;
+  color: #5a2c14;
+  font: italic max(3.1cqw, 12px) / 1.3 var(--font-heading);
+}
+.greeting h2 { color: #93381a; font: italic 700 6.4cqw / 1.05 var(--font-heading) }
+
+@media (prefers-reduced-motion: no-preference) {
+  .print { animation: develop 0.6s ease-out }
+}
+@keyframes develop { from { filter: sepia(0.8) brightness(1.5) contrast(0.6) } }
+
+.clock { display: grid; grid-template-columns: 4.2rem 1fr auto; align-items: center; gap: 0.5rem }
+
+.album { display: flex; flex-wrap: wrap; gap: 0.75rem; margin: 0; padding: 0; list-style: none }
+.album li { width: 8.4rem; margin: 0 }
+.album li:nth-child(odd) { rotate: -1.2deg }
+.album li:nth-child(even) { rotate: 1deg }
+.album button {
+  display: flex;
+  flex-wrap: wrap;
+  justify-content: space-between;
+  gap: 0.3rem 0;
+  width: 100%;
+  padding: 0.35rem;
+  border-radius: 3px;
+  background: var(--paper);
+  color: var(--ink);
+  font-size: 0.8rem;
+}
+.album [aria-pressed="true"] { box-shadow: 0 0 0 2px var(--background), 0 0 0 4px var(--gold) }
+.blank {
+  display: grid;
+  place-items: center;
+  aspect-ratio: 1.15;
+  border: 1.5px dashed #ffffff30;
+  border-radius: 3px;
+  color: var(--muted-foreground);
+  font-size: 0.8rem;
+}
+
+@media (width < 520px) {
+  .clock { grid-template-columns: 4.2rem 1fr }
+  .clock > button { grid-column: 1 / -1 }
+  .album li { width: calc((100% - 1.5rem) / 3) }
+  .album button { font-size: 0.7rem }
+}

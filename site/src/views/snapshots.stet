@@ -1,0 +1,105 @@
+// The half of the page where the player asks for snapshots and looks at them.
+import icons { Icon }
+import ../art/photo { Photo, paint_photo }
+import ../art/postcard { paint_postcard }
+import ../game
+import ../rules/calendar { Minute, clock_text, earliest, latest }
+import ../rules/case { Snapshot }
+import ../rules/room { nap_at }
+import ./picture { Picture }
+import ./slider { Slider }
+
+pub view Snapshots() {
+  <section class="pane" aria-label="Snapshots">
+    if game.snapshot is some(snapshot) {
+      <Print key={snapshot.minute} snapshot={snapshot}/>
+    } else {
+      <Postcard/>
+    }
+    <Clock/>
+    <ul class="album">
+      for snapshot in game.case.snapshots { <Thumbnail snapshot={snapshot}/> }
+      for slot in game.case.snapshots.size..2 {
+        <li class="blank" aria-hidden="true">"Snapshot {slot + 1}"</li>
+      }
+    </ul>
+  </section>
+}
+
+fn photo_at(minute: Minute) -> Photo {
+  Photo { home: game.puzzle.home, minute, coat: game.puzzle.coat() }
+}
+
+view Postcard() {
+  <div class="stage">
+    <Picture
+      scene={game.puzzle.coat()}
+      aria-label="A postcard of {game.name}, asleep"
+      on.paint={paint_postcard(value, game.puzzle.coat())}
+    />
+    <div class="greeting">
+      <h2>"Greetings from somewhere!"</h2>
+      <p>"This is {game.name}, who always sleeps in the very middle of our sunbeam."</p>
+      <p>"You're sure to catch a nap at {clock_text(game.puzzle.tip)}."</p>
+      <p>"Can you tell where we live?"</p>
+    </div>
+  </div>
+}
+
+view Print(snapshot: Snapshot) {
+  live description = match game.cat_in_snapshot {
+    some(spot) => "{game.name} is asleep on {spot.tile_name()}"
+    none => "{game.name} is out"
+  }
+
+  <div class="stage print">
+    <Picture
+      scene={photo_at(snapshot.minute)}
+      aria-label="The snapshot"
+      on.paint={paint_photo(value, photo_at(snapshot.minute))}
+    />
+    <p class="tag"><b>{clock_text(snapshot.minute)}</b>" {@description}"</p>
+  </div>
+}
+
+view Clock() {
+  <div class="clock">
+    <p class="reading"><small>"Sun time"</small>" "<b>{clock_text(game.minute)}</b></p>
+    <Slider
+      label="Time of day"
+      reading={clock_text(game.minute)}
+      setting={game.minute}
+      low={earliest}
+      high={latest}
+      less="A minute earlier"
+      more="A minute later"
+      on.set={game.set_clock(value)}
+    />
+    <button
+      class="primary"
+      disabled={game.case.has_snapshot(game.minute)}
+      on.click={game.ask_for_snapshot()}
+    >
+      <Icon name={icons.camera}/>"Ask for a snapshot"
+    </button>
+  </div>
+}
+
+view Thumbnail(snapshot: Snapshot) {
+  <li>
+    <button
+      class="plain"
+      aria-pressed={game.snapshot?.minute == snapshot.minute}
+      on.click={game.show_snapshot(snapshot.minute)}
+    >
+      <Picture
+        scene={photo_at(snapshot.minute)}
+        sharpness={0.4}
+        aria-hidden="true"
+        on.paint={paint_photo(value, photo_at(snapshot.minute))}
+      />
+      <b>{clock_text(snapshot.minute)}</b>" "
+      <span>{nap_at(game.puzzle.home, snapshot.minute)?.tile_name() else "no cat"}</span>
+    </button>
+  </li>
+}

@@ -1,0 +1,56 @@
+import test_tabs { css, open_tab }
+import ../helpers { album, ask_at, floor_color, hex }
+
+with test_tabs
+
+test "a postcard introduces the cat, and the clock starts at the time that it promises" {
+  tab = open_tab("/?cat=2")
+  expect tab.is_visible("No. 2, Magellan")
+  expect tab.is_visible("You're sure to catch a nap at 15:00.")
+  tab.click("Ask for a snapshot")
+  expect tab.texts(css(".print .tag")) == ["15:00 Magellan is asleep on F3"]
+}
+
+// At 14:00 the sun is 44° up at a bearing of 224°, so the cat is 62 cm left and 81 cm out.
+test "a snapshot shows the cat in its patch of sun" {
+  tab = open_tab("/")
+  ask_at(tab, 120)
+  expect tab.texts(css(".print .tag")) == ["14:00 Miso is asleep on D3"]
+  expect hex(floor_color(tab, "The snapshot", -59, 79)) == "#ee9440"
+  expect floor_color(tab, "The snapshot", -110, 105).r > 240
+  expect floor_color(tab, "The snapshot", 110, 105).r < 210
+}
+
+test "the same snapshot can't be asked for twice, but the next minute's can" {
+  tab = open_tab("/")
+  tab.double_click("Ask for a snapshot")
+  expect album(tab).size == 1 and tab.is_disabled("Ask for a snapshot")
+  tab.click("A minute later")
+  tab.click("Ask for a snapshot")
+  expect tab.texts(css(".album b")) == ["12:00", "12:01"]
+}
+
+test "moving the clock gives no free look at the cat, and a thumbnail sets the clock back" {
+  tab = open_tab("/")
+  ask_at(tab, 120)
+  ask_at(tab, -450)
+  tab.type("Time of day", "0")
+  expect tab.texts(css(".print .tag")) == ["04:30 Miso is out"]
+  tab.click(css(".album button", showing: "14:00"))
+  expect tab.texts(css(".tag b")) == ["14:00", "Model at 14:00"]
+}
+
+test "snapshots outlast a reload, and two tabs add to the same case" {
+  (first, second) = (open_tab("/?cat=5"), open_tab("/?cat=5"))
+  ask_at(first, 120)
+  ask_at(second, 180)
+  ask_at(first, 240)
+  second.visit("/")
+  expect second.is_visible("No. 5, Juniper")
+  expect second.texts(css(".album b")) == ["14:00", "15:00", "16:00"]
+}
+
+test "a link to a cat that doesn't exist opens the first one" {
+  number = each("0", "1000", "tom")
+  expect open_tab("/?cat={number}").is_visible("No. 1, Miso")
+}
