@@ -1,13 +1,15 @@
 // The half of the page where the player tries out homes.
 import ../art/model_room { ModelRoom, paint_model_room }
+import ../dials
 import ../game
 import ../rules/calendar { clock_text }
 import ../rules/room { nap_at }
-import ../rules/sun { Home, sun_at }
+import ../rules/sun { sun_at }
+import ./dial_board { DialBoard }
 import ./picture { Picture }
 
 pub view Model() {
-  live scene = ModelRoom { home: Home { latitude: 45, day: 80, facing: 180 }, minute: game.minute }
+  live scene = ModelRoom { home: dials.home, minute: game.minute }
 
   <section class="pane" aria-label="Model">
     <div class="stage model">
@@ -18,6 +20,7 @@ pub view Model() {
       />
       <p class="tag"><b>"Model at {clock_text(@scene.minute)}"</b>" {describe(@scene)}"</p>
     </div>
+    <DialBoard/>
   </section>
 }
 

@@ -1,0 +1,86 @@
+// The model's dials. Each is a picture to drag, with a slider for the keyboard and for fine steps.
+import ../art/pen { Pen, Point }
+import ../art/wheels { bearing_at, day_at, paint_compass, paint_year_wheel }
+import ../dials
+import ../game
+import ../rules/calendar { date_text, days_in_year }
+import ../rules/words { bearing_text, season_of }
+import ./picture { Picture, pointer_in }
+import ./slider { Slider }
+
+pub view DialBoard() {
+  <div class="dials">
+    <DateDial/>
+    <WindowDial/>
+  </div>
+}
+
+view DateDial() {
+  live reading = date_text(dials.home.day)
+
+  <div class="dial date">
+    <p class="reading">
+      <small>"Date, in {season_of(dials.home).name}"</small>" "<b>{@reading}</b>
+    </p>
+    <Face on.paint={paint_year_wheel(value, dials.home)} on.turn={dials.set_day(day_at(value))}/>
+    <Slider
+      label="Date"
+      reading={@reading}
+      setting={dials.home.day}
+      low={0}
+      high={days_in_year - 1}
+      less="A day earlier"
+      more="A day later"
+      wraps={true}
+      on.set={dials.set_day(value)}
+    />
+  </div>
+}
+
+view WindowDial() {
+  live reading = bearing_text(dials.home.facing)
+
+  <div class="dial window">
+    <p class="reading"><small>"Window faces"</small>" "<b>{@reading}</b></p>
+    <Face
+      on.paint={paint_compass(value, dials.home, game.minute)}
+      on.turn={dials.set_facing(bearing_at(value))}
+    />
+    <Slider
+      label="Window direction"
+      reading={@reading}
+      setting={dials.home.facing}
+      low={0}
+      high={359}
+      less="Turn left"
+      more="Turn right"
+      wraps={true}
+      on.set={dials.set_facing(value)}
+    />
+  </div>
+}
+
+view Face(width: F64 = wheels.size, on.paint: Pen, on.turn: Point) {
+  var held_by: Int? = none
+
+  <div
+    class="face"
+    on.pointerdown={
+      if event.button != 0 { return }
+      @held_by = event.id
+      on.turn(pointer_in(event, width))
+    }
+    on.pointermove={if @held_by == event.id { on.turn(pointer_in(event, width)) }}
+    on.pointerup={@held_by = none}
+    on.pointercancel={@held_by = none}
+  >
+    <Picture
+      scene={(dials.home, game.minute)}
+      width={width}
+      height={wheels.size}
+      sharpness={3.0}
+      aria-hidden="true"
+      on.paint={on.paint(value)}
+    />
+  </div>
+}
