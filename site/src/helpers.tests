@@ -23,3 +23,9 @@ pub fn floor_color(tab: BrowserTab, picture: Str, x: Int, y: Int) -> TestColor {
 }
 
 pub fn hex(color: TestColor) -> Text { "#{color.r.hex(2)}{color.g.hex(2)}{color.b.hex(2)}" }
+
+pub fn set_dials(tab: BrowserTab, latitude: Int, day: Int, facing: Int) {
+  tab.type("Latitude", "{latitude}")
+  tab.type("Date", "{day}")
+  tab.type("Window direction", "{facing}")
+}

@@ -1,4 +1,4 @@
-.dials { display: grid; grid-template-columns: 140px 140px; gap: 0.5rem 1rem }
+.dials { display: grid; grid-template-columns: 2.1fr 1fr 1fr; gap: 0.5rem 1rem }
 .dial { display: grid; align-content: start; grid-template-columns: minmax(0, 1fr); gap: 0.25rem; min-width: 0; text-align: center }
 .face { cursor: grab; touch-action: none; user-select: none }
 .face:active { cursor: grabbing }

@@ -1,17 +1,44 @@
 // The model's dials. Each is a picture to drag, with a slider for the keyboard and for fine steps.
 import ../art/pen { Pen, Point }
 import ../art/wheels { bearing_at, day_at, paint_compass, paint_year_wheel }
+import ../art/world { latitude_at, paint_latitude }
 import ../dials
 import ../game
 import ../rules/calendar { date_text, days_in_year }
-import ../rules/words { bearing_text, season_of }
+import ../rules/cities { nearest_city }
+import ../rules/sun { max_latitude }
+import ../rules/words { bearing_text, latitude_text, season_of }
 import ./picture { Picture, pointer_in }
 import ./slider { Slider }
 
 pub view DialBoard() {
   <div class="dials">
+    <LatitudeDial/>
     <DateDial/>
     <WindowDial/>
+  </div>
+}
+
+view LatitudeDial() {
+  live reading = latitude_text(dials.home.latitude)
+
+  <div class="dial latitude">
+    <p class="reading"><small>"Latitude"</small>" "<b>{@reading}</b></p>
+    <Face
+      width={world.width}
+      on.paint={paint_latitude(value, dials.home, nearest_city(dials.home.latitude))}
+      on.turn={dials.set_latitude(latitude_at(value))}
+    />
+    <Slider
+      label="Latitude"
+      reading={@reading}
+      setting={dials.home.latitude}
+      low={-max_latitude}
+      high={max_latitude}
+      less="A degree south"
+      more="A degree north"
+      on.set={dials.set_latitude(value)}
+    />
   </div>
 }
 

@@ -1,4 +1,5 @@
 import test_tabs { BrowserTab, css, open_tab }
+import ../helpers { ask_at, floor_color, set_dials }
 
 with test_tabs
 
@@ -48,4 +49,33 @@ test "the year and the compass go on round past their ends, and outlast a reload
   tab.reload()
   expect reading(tab, "date") == "Date, in winter 1 January"
   expect reading(tab, "window") == "Window faces 359° N"
+}
+
+test "a drag down the map stops at 70°S, where December is in summer" {
+  tab = open_tab("/")
+  point_at_dial(tab, "latitude", 0.5, 0.25)
+  tab.pointer_down()
+  expect reading(tab, "latitude") == "Latitude 40°N"
+  point_at_dial(tab, "latitude", 0.5, 1.3)
+  tab.pointer_up()
+  tab.click("A degree south")
+  expect reading(tab, "latitude") == "Latitude 70°S"
+  expect reading(tab, "date") == "Date, in summer 21 December"
+}
+
+test "with the true home on its dials, the model lights the same tiles as the snapshot" {
+  tab = open_tab("/")
+  ask_at(tab, 120)
+  expect floor_color(tab, "The model room", -60, 115).r < 100
+  set_dials(tab, 39, 256, 187)
+  expect tab.texts(css(".model .tag")) == ["Model at 14:00 Sunbeam on D3"]
+
+  // The patch's far edge is 126 cm from the wall. At 115 cm, it runs from x = -138 to x = -38.
+  for (x, y, is_lit) in [
+    (-60, 122, true), (-60, 130, false), (-132, 115, true), (-144, 115, false), (-44, 115, true),
+    (-32, 115, false),
+  ] {
+    expect (floor_color(tab, "The model room", x, y).r > 180) == is_lit
+    expect (floor_color(tab, "The snapshot", x, y).r > 240) == is_lit
+  }
 }
