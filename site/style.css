@@ -21,6 +21,7 @@ canvas { display: block; width: 100%; height: auto }
   max-width: clamp(960px, (100dvh - 385px) * 3, 1600px);
   min-height: 100dvh;
   margin: auto;
+  background: none;
   padding: 0.75rem 1rem;
 }
 

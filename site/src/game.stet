@@ -4,7 +4,8 @@ import storage
 import ./rules/calendar { Minute }
 import ./rules/casebook { Casebook }
 import ./rules/deal { CatNumber, deal }
-import ./rules/room { nap_at }
+import ./rules/fit { marks_of, settled }
+import ./rules/room { Spot, nap_at }
 
 live saved = storage.slot("cases", Casebook {})
 
@@ -15,6 +16,7 @@ pub live number = linked_cat() else @resumed
 pub live puzzle = deal(@number)
 pub live name = @puzzle.name()
 pub live case = @saved.value.case_for(@number)
+pub live marks = marks_of(@case.snapshots)
 
 // These are none until the player has picked a snapshot or moved the clock.
 var picked_snapshot: Minute? = none
@@ -52,4 +54,12 @@ pub fn ask_for_snapshot() {
   (cat, time) = (@number, @minute)
   @saved.change(book => book.change(cat, it => it.ask(time)))
   show_snapshot(time)
+}
+
+pub fn mark(pointed_at: Spot) {
+  time = @snapshot?.minute else return
+  spot = settled(pointed_at, @cat_in_snapshot else return)
+  if not spot.is_inside(0) { return }
+  cat = @number
+  @saved.change(book => book.change(cat, it => it.mark(time, spot)))
 }

@@ -29,3 +29,8 @@ pub fn set_dials(tab: BrowserTab, latitude: Int, day: Int, facing: Int) {
   tab.type("Date", "{day}")
   tab.type("Window direction", "{facing}")
 }
+
+pub fn mark_at(tab: BrowserTab, minute: Int) {
+  ask_at(tab, minute)
+  tab.click("Mark the cat")
+}

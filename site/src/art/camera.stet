@@ -1,5 +1,5 @@
 // The camera is high up at the back of the room, and looks at the window.
-import ../rules/room { Spot, depth, half_width }
+import ../rules/room { Spot, depth, half_width, reach }
 import ./pen { Point }
 
 pub const width = 720.0
@@ -35,15 +35,15 @@ pub fn on_wall(left: F64, right: F64, bottom: F64, top: F64) -> List<Point> {
   corners.map(((x, z)) => project(Place(x, 0.0, z)))
 }
 
-// The spot that's under a point of the picture, or none if that isn't on the floor.
-pub fn spot_under(point: Point) -> Spot? {
+// The spot that's under a point of the picture. If the point is on a wall, it's behind that wall.
+pub fn spot_under(point: Point) -> Spot {
   scale = (point.y - horizon_y) / camera_height
   x = (point.x - width / 2.0) / scale
   y = camera_distance * (1.0 - far_scale / scale)
 
   Spot {
-    x: try x.round().to_int(low: -half_width, high: half_width),
-    y: try y.round().to_int(low: 0, high: depth),
+    x: x.round().to_int_clamped(low: -reach, high: reach),
+    y: y.round().to_int_clamped(low: -reach, high: reach),
   }
 }
 
@@ -53,4 +53,5 @@ test "pointing at a spot's picture finds that spot" {
   }
 }
 
-expect spot_under(Point(360.0, 100.0)) is none and spot_under(Point(10.0, 250.0)) is none
+expect not spot_under(Point(360.0, 100.0)).is_inside(0)
+expect not spot_under(Point(10.0, 250.0)).is_inside(0)

@@ -1,10 +1,12 @@
 // The model room is drawn as a blueprint.
 import browser
 import ../rules/calendar { Minute }
+import ../rules/fit { Mark }
 import ../rules/sun { Home, sun_at }
 import ../rules/track { Nap, stretches_of }
 import ./camera { on_floor }
 import ./interior { Finish, glass, paint_floor, paint_frame, paint_walls }
+import ./marks { paint_comparison }
 import ./pen { Pen, Point, blueprint, chalk, dot, fill_shape, label, line }
 import ./sunlight { is_shining_in, paint_patch, paint_shaft }
 
@@ -18,7 +20,7 @@ const finish = Finish {
   lettering: "#a9c6e6",
 }
 
-pub data ModelRoom { home: Home, minute: Minute }
+pub data ModelRoom { home: Home, minute: Minute, marks: List<Mark> }
 
 pub fn paint_model_room(pen: Pen, model: ModelRoom) {
   sun = sun_at(model.home, model.minute)
@@ -29,6 +31,7 @@ pub fn paint_model_room(pen: Pen, model: ModelRoom) {
   paint_patch(pen, sun, "#ffd880d0")
   paint_shaft(pen, sun)
   for stretch in stretches_of(model.home) { paint_stretch(pen, stretch) }
+  for mark in model.marks { paint_comparison(pen, model.home, mark) }
 }
 
 fn paint_stretch(pen: Pen, naps: [Nap]) {

@@ -2,12 +2,14 @@
 import browser
 import ../rules/calendar { Minute }
 import ../rules/deal { Coat }
+import ../rules/fit { Mark }
 import ../rules/room { Spot, nap_at }
 import ../rules/sun { Home, sun_at }
 import ./camera { on_floor, scale_at }
 import ./cat { paint_cat }
 import ./furnishings { paint_furnishings, paint_sky }
 import ./interior { Finish, paint_floor, paint_frame, paint_walls }
+import ./marks { paint_mark, paint_mark_time }
 import ./pen { Pen }
 import ./sunlight { paint_patch, paint_shaft }
 
@@ -21,12 +23,18 @@ const finish = Finish {
   lettering: "#5c3826",
 }
 
-pub data Photo { home: Home, minute: Minute, coat: Coat }
+pub data Photo { home: Home, minute: Minute, coat: Coat, marks: List<Mark> = [] }
 
 pub fn paint_photo(pen: Pen, photo: Photo) {
   paint_real_room(pen, photo.home, photo.minute)
-  spot = nap_at(photo.home, photo.minute) else return
-  paint_cat_on_floor(pen, photo.coat, spot, photo.minute / 50)
+  if nap_at(photo.home, photo.minute) is some(spot) {
+    paint_cat_on_floor(pen, photo.coat, spot, photo.minute / 50)
+  }
+
+  for mark in photo.marks {
+    paint_mark(pen, mark)
+    if mark.minute != photo.minute { paint_mark_time(pen, mark) }
+  }
 }
 
 pub fn paint_cat_on_floor(pen: Pen, coat: Coat, spot: Spot, pose: Int) {

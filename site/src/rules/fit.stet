@@ -5,12 +5,19 @@ import ./room { Spot, beam_at }
 import ./sun { Home, Latitude, max_latitude }
 
 // A model whose cat is within this many centimeters of a mark is said to be on it.
-pub const snug = 3
+const snug = 3
+
+const cat_radius = 35.0
 
 pub data Mark { minute: Minute, spot: Spot }
 
 pub fn marks_of(snapshots: [Snapshot]) -> List<Mark> {
   snapshots.filter_map(snapshot => Mark { minute: snapshot.minute, spot: try snapshot.mark })
+}
+
+// A mark that's made anywhere on the cat goes to its middle, so that a steady hand isn't needed.
+pub fn settled(pointed_at: Spot, cat: Spot) -> Spot {
+  if pointed_at.distance(cat) <= cat_radius { cat } else { pointed_at }
 }
 
 // How many centimeters the model's beam is from the mark. It's none if the model's sun is down.
@@ -22,6 +29,10 @@ pub fn widest_gap(model: Home, marks: [Mark]) -> Int? {
   var widest = 0
   for mark in marks { widest = max(widest, try gap(model, mark)) }
   widest
+}
+
+pub fn is_snug(model: Home, marks: [Mark]) -> Bool {
+  widest_gap(model, marks) is some(widest) and widest <= snug
 }
 
 // Turning the window swings every beam about the window's foot. So the best turn is the mean angle

@@ -18,7 +18,7 @@ pub const window_top = 155
 pub const elbow_room = 15
 
 // A beam that would go further than this is nowhere near the floor.
-const reach = 10_000
+pub const reach = 10_000
 
 type Length = Int where -reach <= it <= reach
 
@@ -35,6 +35,10 @@ pub fn Spot.distance(self, other: Spot) -> F64 { F64(@squared_distance(other)).s
 // Whether the spot is on the floor, and at least `margin` from every wall.
 pub fn Spot.is_inside(self, margin: u8) -> Bool {
   @x.abs() <= half_width - Int(margin) and margin <= @y <= depth - Int(margin)
+}
+
+pub fn Spot.nearest_on_floor(self) -> Spot {
+  Spot { x: @x.clamp(-half_width, half_width), y: @y.clamp(0, depth) }
 }
 
 // Tiles are named as on a chessboard, with row 1 under the window.

@@ -9,7 +9,7 @@ import ./dial_board { DialBoard }
 import ./picture { Picture }
 
 pub view Model() {
-  live scene = ModelRoom { home: dials.home, minute: game.minute }
+  live scene = ModelRoom { home: dials.home, minute: game.minute, marks: game.marks }
 
   <section class="pane" aria-label="Model">
     <div class="stage model">

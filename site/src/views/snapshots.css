@@ -2,16 +2,20 @@
   position: absolute;
   inset: 7% 56% auto 5.5%;
   display: grid;
-  gap: 2.4cqw;
+  gap: 3cqw;
   color: #5a2c14;
   font: italic max(3.1cqw, 12px) / 1.3 var(--font-heading);
 }
+.greeting > * { margin: 0 }
 .greeting h2 { color: #93381a; font: italic 700 6.4cqw / 1.05 var(--font-heading) }
 
 @media (prefers-reduced-motion: no-preference) {
   .print { animation: develop 0.6s ease-out }
 }
 @keyframes develop { from { filter: sepia(0.8) brightness(1.5) contrast(0.6) } }
+
+.markable { cursor: crosshair }
+.print > button { position: absolute; top: 0.5rem; right: 0.5rem }
 
 .clock { display: grid; grid-template-columns: 4.2rem 1fr auto; align-items: center; gap: 0.5rem }
 
@@ -32,6 +36,8 @@
   font-size: 0.8rem;
 }
 .album [aria-pressed="true"] { box-shadow: 0 0 0 2px var(--background), 0 0 0 4px var(--gold) }
+.gap { color: #b3352a; font-weight: 600 }
+.gap.snug { color: #17753f }
 .blank {
   display: grid;
   place-items: center;

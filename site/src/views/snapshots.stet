@@ -1,12 +1,15 @@
 // The half of the page where the player asks for snapshots and looks at them.
 import icons { Icon }
+import ../art/camera { spot_under }
 import ../art/photo { Photo, paint_photo }
 import ../art/postcard { paint_postcard }
+import ../dials
 import ../game
 import ../rules/calendar { Minute, clock_text, earliest, latest }
 import ../rules/case { Snapshot }
+import ../rules/fit { Mark, gap, is_snug }
 import ../rules/room { nap_at }
-import ./picture { Picture }
+import ./picture { Picture, pointer_in }
 import ./slider { Slider }
 
 pub view Snapshots() {
@@ -47,18 +50,23 @@ view Postcard() {
 }
 
 view Print(snapshot: Snapshot) {
+  live photo = Photo { ..photo_at(snapshot.minute), marks: game.marks }
   live description = match game.cat_in_snapshot {
     some(spot) => "{game.name} is asleep on {spot.tile_name()}"
     none => "{game.name} is out"
   }
 
-  <div class="stage print">
+  <div class="stage print" class.markable={game.cat_in_snapshot is not none} tabindex="-1">
     <Picture
-      scene={photo_at(snapshot.minute)}
+      scene={@photo}
       aria-label="The snapshot"
-      on.paint={paint_photo(value, photo_at(snapshot.minute))}
+      on.paint={paint_photo(value, @photo)}
+      on.click={game.mark(spot_under(pointer_in(event, camera.width)))}
     />
     <p class="tag"><b>{clock_text(snapshot.minute)}</b>" {@description}"</p>
+    if game.cat_in_snapshot is some(spot) and snapshot.mark != spot {
+      <button class="small" on.click={game.mark(spot)}>"Mark the cat"</button>
+    }
   </div>
 }
 
@@ -99,7 +107,20 @@ view Thumbnail(snapshot: Snapshot) {
         on.paint={paint_photo(value, photo_at(snapshot.minute))}
       />
       <b>{clock_text(snapshot.minute)}</b>" "
-      <span>{nap_at(game.puzzle.home, snapshot.minute)?.tile_name() else "no cat"}</span>
+      <Fit snapshot={snapshot}/>
     </button>
   </li>
+}
+
+view Fit(snapshot: Snapshot) {
+  if snapshot.mark is some(spot) {
+    mark = Mark { minute: snapshot.minute, spot }
+    <span class="gap" class.snug={is_snug(dials.home, [mark])}>
+      if gap(dials.home, mark) is some(length) { "{length} cm off" } else { "far off" }
+    </span>
+  } else if nap_at(game.puzzle.home, snapshot.minute) is none {
+    <span>"no cat"</span>
+  } else {
+    <span>"unmarked"</span>
+  }
 }

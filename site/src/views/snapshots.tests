@@ -1,5 +1,5 @@
-import test_tabs { css, open_tab }
-import ../helpers { album, ask_at, floor_color, hex }
+import test_tabs { BrowserTab, css, open_tab, role }
+import ../helpers { album, ask_at, floor_color, hex, mark_at, pixel_of, set_dials }
 
 with test_tabs
 
@@ -53,4 +53,49 @@ test "snapshots outlast a reload, and two tabs add to the same case" {
 test "a link to a cat that doesn't exist opens the first one" {
   number = each("0", "1000", "tom")
   expect open_tab("/?cat={number}").is_visible("No. 1, Miso")
+}
+
+fn click_floor(tab: BrowserTab, x: Int, y: Int) {
+  pixel = pixel_of(tab, "The snapshot", x, y)
+  tab.point_at(role(:img, "The snapshot"), pixel.x, pixel.y)
+  tab.pointer_down()
+  tab.pointer_up()
+}
+
+// At 14:00 the untouched model's beam is at (-118, 54), which is 62 cm from the cat.
+test "a click on the cat marks its middle, and the mark turns green when the model meets it" {
+  tab = open_tab("/")
+  tab.resize(each(1280, 390), 800)
+  ask_at(tab, 120)
+  expect album(tab) == ["14:00 unmarked"]
+  click_floor(tab, -45, 90)
+  expect album(tab) == ["14:00 62 cm off"]
+  expect hex(floor_color(tab, "The snapshot", -62, 81)) == "#ff6f61"
+  expect hex(floor_color(tab, "The model room", -62, 81)) == "#ff6f61"
+
+  set_dials(tab, 39, 256, 187)
+  expect album(tab) == ["14:00 0 cm off"]
+  expect hex(floor_color(tab, "The model room", -62, 81)) == "#7ff0b0"
+  set_dials(tab, 70, 354, 187)
+  expect album(tab) == ["14:00 far off"]
+}
+
+test "a mark that misses the cat stays where it was put, until it's moved" {
+  tab = open_tab("/")
+  set_dials(tab, 39, 256, 187)
+  ask_at(tab, 120)
+  click_floor(tab, 100, 200)
+  expect hex(floor_color(tab, "The model room", 100, 200)) == "#ff6f61"
+  tab.click("Mark the cat")
+  expect album(tab) == ["14:00 0 cm off"]
+  expect hex(floor_color(tab, "The model room", 100, 200)) != "#ff6f61"
+}
+
+test "there's no marking a wall, or a snapshot that has no cat" {
+  tab = open_tab("/")
+  ask_at(tab, 120)
+  click_floor(tab, 0, -80)
+  ask_at(tab, -450)
+  click_floor(tab, 0, 100)
+  expect album(tab) == ["14:00 unmarked", "04:30 no cat"]
 }
