@@ -1,5 +1,9 @@
 // A game in which the player finds out where a cat lives, from where it lies in its sunbeam.
+import widgets/dialog
+import widgets/toasts
 import ./game
+import ./views/coach { Coach }
+import ./views/ending { Ending }
 import ./views/model { Model }
 import ./views/snapshots { Snapshots }
 
@@ -10,8 +14,11 @@ view Page() {
       <p class="muted">"No. {game.number}, {game.name}"</p>
     </header>
     <main key={game.number}>
-      <Snapshots/>
+      if game.case.is_open() { <Snapshots/> } else { <Ending/> }
       <Model/>
     </main>
+    <Coach/>
+    <dialog.ConfirmDialog/>
+    <toasts.ToastList/>
   </div>
 }

@@ -6,6 +6,7 @@ import ./rules/casebook { Casebook }
 import ./rules/deal { CatNumber, deal }
 import ./rules/fit { marks_of, settled }
 import ./rules/room { Spot, nap_at }
+import ./rules/sun { Home }
 
 live saved = storage.slot("cases", Casebook {})
 
@@ -16,6 +17,7 @@ pub live number = linked_cat() else @resumed
 pub live puzzle = deal(@number)
 pub live name = @puzzle.name()
 pub live case = @saved.value.case_for(@number)
+pub live next_cat = @saved.value.cat_after(@number)
 pub live marks = marks_of(@case.snapshots)
 
 // These are none until the player has picked a snapshot or moved the clock.
@@ -62,4 +64,14 @@ pub fn mark(pointed_at: Spot) {
   if not spot.is_inside(0) { return }
   cat = @number
   @saved.change(book => book.change(cat, it => it.mark(time, spot)))
+}
+
+pub fn answer(home: Home) {
+  dealt = @puzzle
+  @saved.change(book => book.change(dealt.number, it => it.answer(dealt, home)))
+}
+
+pub fn give_up() {
+  cat = @number
+  @saved.change(book => book.change(cat, it => it.give_up()))
 }

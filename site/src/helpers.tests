@@ -34,3 +34,12 @@ pub fn mark_at(tab: BrowserTab, minute: Int) {
   ask_at(tab, minute)
   tab.click("Mark the cat")
 }
+
+pub fn text_of(tab: BrowserTab, selector: Str) -> Text { tab.texts(css(selector)).join(" | ") }
+
+pub fn find_miso(tab: BrowserTab) {
+  mark_at(tab, 0)
+  mark_at(tab, 120)
+  set_dials(tab, 39, 256, 187)
+  tab.click("This is the place")
+}

@@ -52,6 +52,31 @@ pub fn is_same_track(a: Home, b: Home) -> Bool {
   true
 }
 
+// The time of the snapshot that would best show what's wrong with an answer.
+pub fn telling_minute(home: Home, answer: Home) -> Minute? {
+  claim (result is none) == is_same_track(home, answer)
+  claim if result is some(found) { not agree_at(home, answer, found) }
+
+  var worst: Minute? = none
+  for minute in -720..720 {
+    if agree_at(home, answer, minute) { continue }
+    if worst is some(other) and error_at(home, answer, other) >= error_at(home, answer, minute) {
+      continue
+    }
+
+    worst = minute
+  }
+
+  worst
+}
+
+// A snapshot with no cat has nothing to mark, so it counts for least.
+fn error_at(home: Home, answer: Home, minute: Minute) -> Int {
+  cat = nap_at(home, minute) else return 0
+  beam = beam_at(answer, minute) else return Int.max_value()
+  cat.squared_distance(beam)
+}
+
 // Nobody loses with the true answer, or with the other date that no snapshot could tell from it.
 pub proof fn right_answers_pass(home: Home) {
   claim is_same_track(home, home)

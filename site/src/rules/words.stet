@@ -1,5 +1,5 @@
 // A home, in words.
-import ./calendar { date_of }
+import ./calendar { date_of, date_text }
 import ./sun { Bearing, Home, Latitude }
 
 const compass_points: List<Text> = [
@@ -15,6 +15,10 @@ pub fn latitude_text(latitude: Latitude) -> Text {
 
 pub fn bearing_text(bearing: Bearing) -> Text {
   "{bearing}° {compass_points[(bearing * 16 + 180) / 360 % 16]}"
+}
+
+pub fn home_text(home: Home) -> Text {
+  "{latitude_text(home.latitude)}, {date_text(home.day)}, facing {bearing_text(home.facing)}"
 }
 
 // Seasons go by whole months, as a forecaster's do.

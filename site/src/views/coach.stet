@@ -1,0 +1,83 @@
+// The bar along the bottom, which says what to do next and takes the answer.
+import browser
+import icons { Icon }
+import router
+import widgets/dialog
+import widgets/toasts
+import ../dials
+import ../game
+import ../rules/advice { Advice, advise }
+import ../rules/calendar { clock_text }
+
+pub view Coach() {
+  live is_refused = game.case.is_open() and game.case.wrong_answers.has(dials.home)
+
+  <footer class="coach" class.refused={@is_refused}>
+    <p class="reading clues"><small>"Clues used"</small>" "<b>"{game.case.clues()}"</b></p>
+    <p class="advice" role="status">
+      match game.case.status {
+        :open => "{wording(advise(game.puzzle.home, game.case, dials.home))}"
+        :solved(_) => "You found {game.name} with {game.case.clues().with_noun("clue", "clues")}!"
+        :given_up => "{game.name} slept through the whole search."
+      }
+    </p>
+    <div class="actions">
+      if game.case.is_open() {
+        <button class="ghost" on.click={await give_up()}>"Give up"</button>
+        <button
+          class.primary={game.marks.size > 1}
+          disabled={game.marks.is_empty() or @is_refused}
+          on.click={game.answer(dials.home)}
+        >
+          <Icon name={icons.map_pin}/>"This is the place"
+        </button>
+      } else {
+        <button on.click={await share()}><Icon name={icons.link}/>"Challenge a friend"</button>
+        // This takes the place of the answer's button, so it ignores the end of a double click.
+        <button
+          class="primary"
+          on.click={if event.click_count <= 1 { router.push("?cat={game.next_cat}") }}
+        >
+          "Next cat"<Icon name={icons.arrow_right}/>
+        </button>
+      }
+    </div>
+  </footer>
+}
+
+fn wording(advice: Advice) -> Text {
+  match advice {
+    :ask_first =>
+      "Pick a time of day and ask for a snapshot. Each is a clue, so use as few as you can."
+    :try_another_time => "No sunbeam to lie in, so no cat. The postcard promised a nap at {clock_text(game.puzzle.tip)}."
+    :mark_cat(minute) =>
+      "Click on {game.name} in the {clock_text(minute)} snapshot, to mark the place."
+    :move_mark(minute) =>
+      "Your {clock_text(minute)} mark isn't on {game.name}. Click on the cat to move it."
+    :ask_second =>
+      "Many homes fit one mark. A second snapshot, hours from the first, will narrow them down."
+    :turn_dials => "Turn the dials until each ring lands on its cross. A ring is the model's sunbeam at that time."
+    :answer => "Your model fits every mark. Is this the place?"
+    :refused_for_marks => "Nobody home! Your model doesn't fit all of your marks yet."
+    :refused_at(minute) =>
+      "Nobody home! Your model fits the marks, but it's wrong at {clock_text(minute)}."
+  }
+}
+
+fn give_up() {
+  number = game.number
+  detail = "You'll see where {game.name} lives, and earn no paws."
+  is_sure = await dialog.confirm("Give up on this cat?", detail: detail, accept: "Show me")
+
+  // The browser's Back button can change the cat while the question is open.
+  if is_sure and game.number == number { game.give_up() }
+}
+
+fn share() {
+  link = "{window.origin}{window.location.pathname}?cat={game.number}"
+  if await Clipboard.write("Can you tell where {game.name} lives? {link}") {
+    toasts.show("Copied a link to this cat.", kind: :success)
+  } else {
+    toasts.show("This browser wouldn't copy the link, which is {link}", duration: 0s)
+  }
+}

@@ -1,0 +1,77 @@
+import test_tabs { css, open_tab, role }
+import ../helpers { album, ask_at, find_miso, mark_at, set_dials, text_of }
+
+with test_tabs
+
+test "the coach leads a player to the cat, and the twin date is accepted" {
+  tab = open_tab("/")
+  expect text_of(tab, ".advice").starts_with("Pick a time") and tab.is_disabled("This is the place")
+  ask_at(tab, 0)
+  expect text_of(tab, ".advice").starts_with("Click on Miso in the 12:00 snapshot")
+  tab.click("Mark the cat")
+  expect text_of(tab, ".advice").starts_with("Many homes fit one mark")
+  mark_at(tab, 120)
+  expect text_of(tab, ".advice").starts_with("Turn the dials")
+  set_dials(tab, 40, 86, 187)
+  expect text_of(tab, ".advice").starts_with("Your model fits every mark")
+
+  tab.double_click("This is the place")
+  expect text_of(tab, ".advice") == "You found Miso with 2 clues!"
+  expect tab.is_visible("Miso lives in Lisbon, Portugal")
+  expect tab.is_visible(role(:img, "3 of 3 paws"))
+  expect text_of(tab, ".truth")
+    == "It's autumn: 39°N, 14 September, facing 187° S. The sun takes the same path on 28 March."
+  expect text_of(tab, ".yours").starts_with("You said 40°N, 28 March, facing 187° S,")
+}
+
+test "a snapshot with no cat still costs a clue" {
+  tab = open_tab("/")
+  ask_at(tab, 400)
+  expect text_of(tab, ".advice").ends_with("The postcard promised a nap at 12:00.")
+  expect text_of(tab, ".clues") == "Clues used 1"
+}
+
+test "a wrong answer costs one clue, and can't be given again" {
+  tab = open_tab("/")
+  mark_at(tab, 0)
+  tab.double_click("This is the place")
+  expect text_of(tab, ".advice") == "Nobody home! Your model doesn't fit all of your marks yet."
+  tab.click("Turn left")
+  expect tab.is_enabled("This is the place")
+  tab.click("Turn right")
+  expect tab.is_disabled("This is the place") and text_of(tab, ".clues") == "Clues used 2"
+}
+
+// At 13°N in December the noon sun is as high as Miso's, but the track bends into the room.
+test "an answer that fits the marks but not the day is refused, with a time that shows why" {
+  tab = open_tab("/")
+  mark_at(tab, 0)
+  set_dials(tab, 13, 354, 187)
+  tab.click("This is the place")
+  expect text_of(tab, ".advice").ends_with("fits the marks, but it's wrong at 15:53.")
+  mark_at(tab, 233)
+  expect tab.count(css(".gap")) == 2 and tab.count(css(".gap.snug")) == 1
+}
+
+test "giving up asks first, and earns no paws" {
+  tab = open_tab("/")
+  tab.click("Give up")
+  tab.press("escape")
+  expect tab.is_visible("Ask for a snapshot")
+  tab.click("Give up")
+  tab.click("Show me")
+  expect tab.is_visible("Miso lives in Lisbon, Portugal")
+  expect tab.is_visible(role(:img, "0 of 3 paws"))
+}
+
+test "the next cat starts afresh, and Back returns to the last one" {
+  tab = open_tab("/")
+  find_miso(tab)
+  tab.click("Challenge a friend")
+  expect (tab.copied() else "").ends_with("/?cat=1")
+  tab.click("Next cat")
+  expect tab.is_visible("No. 2, Magellan") and album(tab).is_empty()
+  expect text_of(tab, ".reading b") == "15:00 | 20°N | 21 December | 150° SSE | 0"
+  tab.back()
+  expect text_of(tab, ".yours") == "You had it exactly."
+}
