@@ -59,6 +59,8 @@ pub fn telling_minute(home: Home, answer: Home) -> Minute? {
 
   var worst: Minute? = none
   for minute in -720..720 {
+    invariant (worst is none) == every earlier in -720..minute { agree_at(home, answer, earlier) }
+
     if agree_at(home, answer, minute) { continue }
     if worst is some(other) and error_at(home, answer, other) >= error_at(home, answer, minute) {
       continue

@@ -33,11 +33,7 @@ pub view Coach() {
         </button>
       } else {
         <button on.click={await share()}><Icon name={icons.link}/>"Challenge a friend"</button>
-        // This takes the place of the answer's button, so it ignores the end of a double click.
-        <button
-          class="primary"
-          on.click={if event.click_count <= 1 { router.push("?cat={game.next_cat}") }}
-        >
+        <button class="primary" on.click={router.push("?cat={game.next_cat}")}>
           "Next cat"<Icon name={icons.arrow_right}/>
         </button>
       }

@@ -57,12 +57,9 @@ view Print(snapshot: Snapshot) {
   }
 
   <div class="stage print" class.markable={game.cat_in_snapshot is not none} tabindex="-1">
-    <Picture
-      scene={@photo}
-      aria-label="The snapshot"
-      on.paint={paint_photo(value, @photo)}
-      on.click={game.mark(spot_under(pointer_in(event, camera.width)))}
-    />
+    <div role="presentation" on.click={game.mark(spot_under(pointer_in(event, camera.width)))}>
+      <Picture scene={@photo} aria-label="The snapshot" on.paint={paint_photo(value, @photo)}/>
+    </div>
     <p class="tag"><b>{clock_text(snapshot.minute)}</b>" {@description}"</p>
     if game.cat_in_snapshot is some(spot) and snapshot.mark != spot {
       <button class="small" on.click={game.mark(spot)}>"Mark the cat"</button>
