@@ -1,11 +1,13 @@
 // What takes the place of the snapshots once a case is over.
 import ../game
 import ../rules/calendar { date_text, twin_day }
-import ../rules/words { bearing_text, home_text, latitude_text, season_of }
+import ../rules/words { home_text, season_of }
 import ./paws { Paws }
+import ./year_sweep { YearSweep }
 
 pub view Ending() {
   <section class="pane ending" aria-label="The cat's home" tabindex="-1" autofocus>
+    <YearSweep/>
     <Address/>
   </section>
 }

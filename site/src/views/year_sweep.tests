@@ -1,0 +1,55 @@
+import test_tabs { BrowserTab, open_blank_tab, role, wait }
+import ../helpers { floor_color, hex, text_of }
+
+with test_tabs
+
+fn open_ending(is_motion_reduced: Bool = false) -> BrowserTab {
+  tab = open_blank_tab()
+  tab.set_reduced_motion(is_motion_reduced)
+  tab.visit("/")
+  tab.set_frame_rate(4)
+  tab.click("Give up")
+  tab.click("Show me")
+  tab
+}
+
+test "the year sweeps past, waits while it's paused, stops at its end and can be played again" {
+  set_time_limit(120s)
+  tab = open_ending()
+  wait(2s)
+  tab.click("Pause")
+  wait(5s)
+  expect text_of(tab, ".parade b").ends_with("February")
+  tab.click("Play")
+  wait(16s)
+  expect text_of(tab, ".parade b") == "31 December"
+  tab.click("Play")
+  expect text_of(tab, ".parade b").ends_with("January")
+}
+
+// These figures were worked out apart from this program, from the sun's altitude and azimuth.
+test "winding the year stops it, and shows that day's naps" {
+  tab = open_ending()
+  expect text_of(tab, ".total") == "Naps in a year 2,426 h"
+  tab.type("Day of the year", "171")
+  wait(1s)
+  expect text_of(tab, ".parade .tag") == "21 June 5 h 58 min of naps"
+  expect hex(floor_color(tab, "A year of naps", 132, 53)) != "#ee9440"
+  tab.type("Day of the year", "256")
+  expect text_of(tab, ".parade .tag") == "14 September 7 h 37 min of naps"
+  expect hex(floor_color(tab, "A year of naps", 132, 53)) == "#ee9440"
+}
+
+fn strip_color(tab: BrowserTab, day: F64, hour: F64) -> Text {
+  strip = role(:img, "The hours of each day's naps")
+  box = tab.bounding_box(strip)
+  hex(tab.color_at(strip, box.width * day / 365.0, box.height * (hour - 4.0) / 16.0 * 60.0 / 76.0))
+}
+
+// On 21 June, Miso naps from 09:55 to 15:52.
+test "with reduced motion, the whole year is shown at once" {
+  tab = open_ending(is_motion_reduced: true)
+  expect text_of(tab, ".parade b") == "31 December" and tab.is_visible("Play")
+  expect [9.2, 10.5, 15.2, 16.5].map(hour => strip_color(tab, 171.0, hour))
+    == ["#17365d", "#ffe066", "#ffe066", "#17365d"]
+}
