@@ -58,6 +58,7 @@ main { display: grid; grid-template-columns: repeat(2, minmax(0, 1fr)); align-co
 .reading small { display: block; color: var(--muted-foreground); font-size: 0.75rem }
 .reading b { font: 700 1.25rem / 1.2 var(--font-heading); font-variant-numeric: lining-nums tabular-nums }
 
+dialog.roomy { width: 42rem }
 .toasts { --toasts-inset: auto 1rem 6rem auto }
 
 @media (width < 860px) {

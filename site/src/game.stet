@@ -71,6 +71,11 @@ pub fn answer(home: Home) {
   @saved.change(book => book.change(dealt.number, it => it.answer(dealt, home)))
 }
 
+pub fn use_chart() {
+  cat = @number
+  @saved.change(book => book.change(cat, it => it.use_chart()))
+}
+
 pub fn give_up() {
   cat = @number
   @saved.change(book => book.change(cat, it => it.give_up()))

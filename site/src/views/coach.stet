@@ -8,6 +8,7 @@ import ../dials
 import ../game
 import ../rules/advice { Advice, advise }
 import ../rules/calendar { clock_text }
+import ./chart_dialog { ChartDialog }
 
 pub view Coach() {
   live is_refused = game.case.is_open() and game.case.wrong_answers.has(dials.home)
@@ -24,6 +25,7 @@ pub view Coach() {
     <div class="actions">
       if game.case.is_open() {
         <button class="ghost" on.click={await give_up()}>"Give up"</button>
+        <ChartButton key={game.number}/>
         <button
           class.primary={game.marks.size > 1}
           disabled={game.marks.is_empty() or @is_refused}
@@ -39,6 +41,21 @@ pub view Coach() {
       }
     </div>
   </footer>
+}
+
+view ChartButton() {
+  var is_open = false
+
+  fn open() {
+    game.use_chart()
+    @is_open = true
+  }
+
+  <button disabled={game.marks.is_empty()} on.click={open()}>
+    <Icon name={icons.compass}/>
+    if game.case.has_used_chart { "Chart" } else { "Chart (+1 clue)" }
+  </button>
+  if @is_open { <ChartDialog on.close={@is_open = false}/> }
 }
 
 fn wording(advice: Advice) -> Text {

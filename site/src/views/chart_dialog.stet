@@ -1,0 +1,49 @@
+// The navigator's chart, which does the searching for the price of one clue.
+import widgets/dialog
+import ../art/chart { candidate_near, paint_chart }
+import ../dials
+import ../game
+import ../rules/fit { candidates }
+import ../rules/sun { Home }
+import ./picture { Picture, pointer_in }
+
+pub view ChartDialog(on.close) {
+  live found = candidates(game.marks)
+
+  fn try_out(home: Home?) {
+    dials.set(home else return)
+    on.close()
+  }
+
+  <dialog.Dialog class="roomy" aria-label="Navigator's chart" on.close={on.close()}>
+    <h2>"Navigator's chart"</h2>
+    <p>
+      if @found.is_empty() {
+        "No home on the dials fits these marks. Is each one on the cat?"
+      } else {
+        "The brighter a latitude and date, the better they fit your marks. Pick one, and the dials "
+        "are set to it, with the window turned to suit."
+      }
+    </p>
+    <div
+      class="stage"
+      role="presentation"
+      style.cursor="crosshair"
+      on.click={try_out(candidate_near(pointer_in(event, chart.width), @found))}
+    >
+      <Picture
+        scene={(game.marks, dials.home)}
+        width={chart.width}
+        height={chart.height}
+        aria-label="Homes that fit the marks"
+        on.paint={paint_chart(value, @found, dials.home)}
+      />
+    </div>
+    <footer>
+      <button on.click={on.close()}>"Close"</button>
+      <button class="primary" disabled={@found.is_empty()} on.click={try_out(@found.first()?.home)}>
+        "Try the best fit"
+      </button>
+    </footer>
+  </dialog.Dialog>
+}

@@ -1,0 +1,51 @@
+import test_tabs { BrowserTab, css, open_tab, role }
+import ../art/chart { on_chart }
+import ../art/pen { Point }
+import ../helpers { mark_at, text_of }
+
+with test_tabs
+
+fn plot() -> Text { role(:img, "Homes that fit the marks") }
+
+fn pixel_for(tab: BrowserTab, day: Int, latitude: Int) -> Point {
+  on_chart(day, latitude) * (tab.bounding_box(plot()).width / chart.width)
+}
+
+fn glows(tab: BrowserTab, day: Int, latitude: Int) -> Bool {
+  pixel = pixel_for(tab, day, latitude)
+  tab.color_at(plot(), pixel.x, pixel.y).r > 180
+}
+
+// Miso's noon sun is 37° from overhead, as it is that day at 34°S, and in December at 13°N.
+test "the chart narrows as marks are added, and costs one clue however often it's opened" {
+  tab = open_tab("/")
+  expect tab.is_disabled("Chart (+1 clue)")
+  mark_at(tab, 0)
+  tab.click("Chart (+1 clue)")
+  expect glows(tab, 256, 39) and glows(tab, 256, -34) and glows(tab, 340, 14)
+  expect not glows(tab, 256, 0)
+  tab.click("Close")
+
+  mark_at(tab, 210)
+  tab.click("Chart")
+  expect glows(tab, 256, 39) and glows(tab, 86, 39)
+  expect not glows(tab, 256, -34) and not glows(tab, 340, 14)
+  tab.click("Try the best fit")
+  tab.click("This is the place")
+  expect text_of(tab, ".advice") == "You found Miso with 3 clues!"
+}
+
+test "a click on the glow sets the dials, and a click in the dark doesn't" {
+  tab = open_tab("/")
+  mark_at(tab, 0)
+  tab.click("Chart (+1 clue)")
+  for latitude in [0, -34] {
+    pixel = pixel_for(tab, 256, latitude)
+    tab.point_at(plot(), pixel.x, pixel.y)
+    tab.pointer_down()
+    tab.pointer_up()
+  }
+
+  expect text_of(tab, ".latitude b") == "34°S" and text_of(tab, ".window b") == "7° N"
+  expect tab.count(css(".gap.snug")) == 1
+}
