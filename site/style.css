@@ -26,6 +26,7 @@ canvas { display: block; width: 100%; height: auto }
 }
 
 .page > header { display: flex; flex-wrap: wrap; align-items: baseline; gap: 0 1rem }
+.tools { margin-left: auto }
 h1 { color: var(--gold); font-size: 1.7rem; font-style: italic }
 
 main { display: grid; grid-template-columns: repeat(2, minmax(0, 1fr)); align-content: start; gap: 1.25rem }

@@ -1,18 +1,18 @@
 // A game in which the player finds out where a cat lives, from where it lies in its sunbeam.
+import icons { Icon }
 import widgets/dialog
 import widgets/toasts
 import ./game
 import ./views/coach { Coach }
 import ./views/ending { Ending }
+import ./views/help { Help }
 import ./views/model { Model }
+import ./views/passport { Passport }
 import ./views/snapshots { Snapshots }
 
 view Page() {
   <div class="page dark">
-    <header>
-      <h1>"Where Does the Cat Live?"</h1>
-      <p class="muted">"No. {game.number}, {game.name}"</p>
-    </header>
+    <Masthead/>
     <main key={game.number}>
       if game.case.is_open() { <Snapshots/> } else { <Ending/> }
       <Model/>
@@ -21,4 +21,24 @@ view Page() {
     <dialog.ConfirmDialog/>
     <toasts.ToastList/>
   </div>
+}
+
+view Masthead() {
+  var shows_help = false
+  var shows_passport = false
+
+  <header>
+    <h1>"Where Does the Cat Live?"</h1>
+    <p class="muted">"No. {game.number}, {game.name}"</p>
+    <div class="tools">
+      <button class="ghost small" on.click={@shows_help = true}>
+        <Icon name={icons.sun}/>"How to play"
+      </button>
+      <button class="ghost small" on.click={@shows_passport = true}>
+        <Icon name={icons.cat}/>"{game.solved.size} found"
+      </button>
+    </div>
+  </header>
+  if @shows_help { <Help on.close={@shows_help = false}/> }
+  if @shows_passport { <Passport on.close={@shows_passport = false}/> }
 }

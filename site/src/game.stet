@@ -18,6 +18,7 @@ pub live puzzle = deal(@number)
 pub live name = @puzzle.name()
 pub live case = @saved.value.case_for(@number)
 pub live next_cat = @saved.value.cat_after(@number)
+pub live solved = @saved.value.cases.filter(it => it.status is :solved(_))
 pub live marks = marks_of(@case.snapshots)
 
 // These are none until the player has picked a snapshot or moved the clock.

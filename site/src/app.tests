@@ -1,0 +1,36 @@
+import test_tabs { css, open_tab, role }
+import ./helpers { find_miso, hex, set_dials, text_of }
+
+with test_tabs
+
+test "the help's example is what the model shows" {
+  tab = open_tab("/")
+  tab.click("How to play")
+  expect tab.has_text(role(:dialog), "two and a half tiles away lives at 45°")
+  tab.click("Back to the cat")
+  set_dials(tab, 45, 80, 180)
+  expect text_of(tab, ".model .tag") == "Model at 12:00 Sunbeam on F3"
+}
+
+test "a cat that's found gets a pin and a portrait, and one that's given up on doesn't" {
+  tab = open_tab("/")
+  tab.click("0 found")
+  expect tab.has_text(role(:dialog), "None yet.")
+  tab.click("Close")
+  find_miso(tab)
+  tab.visit("/?cat=2")
+  tab.click("Give up")
+  tab.click("Show me")
+  tab.click("1 found")
+  expect text_of(tab, ".found li") == "Miso Lisbon"
+
+  map = role(:img, "A map of their homes")
+  box = tab.bounding_box(map)
+  for (longitude, latitude, has_pin) in [(-9.0, 39.0, true), (131.0, -12.0, false)] {
+    (x, y) = (box.width * (180.0 + longitude) / 360.0, box.height * (80.0 - latitude) / 160.0)
+    expect (hex(tab.color_at(map, x, y)) == "#ff6f61") == has_pin
+  }
+
+  tab.click(css(".found a"))
+  expect tab.is_visible("Miso lives in Lisbon, Portugal") and tab.count(role(:dialog)) == 0
+}
