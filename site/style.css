@@ -11,6 +11,8 @@
 }
 
 body { background: radial-gradient(120% 90% at 20% 0, #3b2a26, #1b1720 70%) fixed #1b1720 }
+h2 { font-family: var(--font-heading); font-style: italic }
+:is(main, .coach) p { margin: 0 }
 canvas { display: block; width: 100%; height: auto }
 
 /* The rooms shrink in a short window, so that their controls stay in sight. */
@@ -60,6 +62,9 @@ main { display: grid; grid-template-columns: repeat(2, minmax(0, 1fr)); align-co
 .reading b { font: 700 1.25rem / 1.2 var(--font-heading); font-variant-numeric: lining-nums tabular-nums }
 
 dialog.roomy { width: 42rem }
+dialog.roomy[open] { display: grid; gap: 0.9rem; grid-auto-rows: max-content }
+dialog.roomy > * { margin: 0 }
+dialog h2 { color: var(--gold); font-size: 1.5rem }
 .toasts { --toasts-inset: auto 1rem 6rem auto }
 
 @media (width < 860px) {

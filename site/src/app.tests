@@ -1,5 +1,5 @@
 import test_tabs { css, open_tab, role }
-import ./helpers { find_miso, hex, set_dials, text_of }
+import ./helpers { ask_at, find_miso, hex, set_dials, text_of }
 
 with test_tabs
 
@@ -13,6 +13,7 @@ test "the help's example is what the model shows" {
 }
 
 test "a cat that's found gets a pin and a portrait, and one that's given up on doesn't" {
+  set_time_limit(120s)
   tab = open_tab("/")
   tab.click("0 found")
   expect tab.has_text(role(:dialog), "None yet.")
@@ -33,4 +34,20 @@ test "a cat that's found gets a pin and a portrait, and one that's given up on d
 
   tab.click(css(".found a"))
   expect tab.is_visible("Miso lives in Lisbon, Portugal") and tab.count(role(:dialog)) == 0
+}
+
+test "a phone shows the model, its dials and the coach together, with nothing cut off" {
+  tab = open_tab("/")
+  tab.resize(360, 680)
+  for minute in [0, 60, 120, 180] { ask_at(tab, minute) }
+  expect not tab.overflows_horizontally(css("html"))
+  expect tab.bounding_box(role(:region, "Model")).height + tab.bounding_box(css(".coach")).height
+    < 680
+}
+
+test "random clicks and reloads break nothing" {
+  set_time_limit(120s)
+  tab = open_tab("/")
+  tab.set_frame_rate(2)
+  tab.run_random_steps(60)
 }

@@ -72,8 +72,8 @@ fn landing(start: Place, sun: Sun) -> Place {
 // The glow in the air is made of faint sheets of light, which add up where they overlap.
 pub fn paint_shaft(pen: Pen, sun: Sun) {
   if not is_shining_in(sun) { return }
-  for step in 0..=12 {
-    share = F64(step) / 12.0
+  for step in 0..=6 {
+    share = F64(step) / 6.0
     (x, z) = (jamb * (2.0 * share - 1.0), sill + (lintel - sill) * share)
     paint_sheet(pen, sun, Place(-jamb, 0.0, z), Place(jamb, 0.0, z))
     paint_sheet(pen, sun, Place(x, 0.0, sill), Place(x, 0.0, lintel))
@@ -81,5 +81,5 @@ pub fn paint_shaft(pen: Pen, sun: Sun) {
 }
 
 fn paint_sheet(pen: Pen, sun: Sun, from: Place, to: Place) {
-  fill_shape(pen, [from, to, landing(to, sun), landing(from, sun)].map(project), "#ffe9b005")
+  fill_shape(pen, [from, to, landing(to, sun), landing(from, sun)].map(project), "#ffe6b30a")
 }

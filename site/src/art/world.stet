@@ -32,10 +32,8 @@ pub fn latitude_at(point: Point) -> Latitude {
 fn parallel(latitude: F64) -> List<Point> { [on_map(-180.0, latitude), on_map(180.0, latitude)] }
 
 pub fn paint_world(pen: Pen) {
-  pen.begin_path()
-  pen.round_rect(0, 0, width, height, 8)
   pen.fill_style = blueprint
-  pen.fill()
+  pen.fill_rect(0, 0, width, height)
   for coast in coasts { fill_shape(pen, coast, "#3f70a8") }
   line(pen, parallel(0.0), "#ffffff30", 0.6)
 }

@@ -2,7 +2,7 @@
 import browser
 import time
 import ../rules/calendar { Day, date_of, days_in_year, earliest, latest }
-import ../rules/deal { Puzzle }
+import ../rules/deal { Coat, Puzzle }
 import ../rules/sun { Home }
 import ../rules/year { DayOfNaps }
 import ./camera { on_floor, scale_at }
@@ -11,6 +11,7 @@ import ./model_room { path_of }
 import ./pen { Pen, Point, blueprint, chalk, faint_chalk, label, line }
 import ./photo { paint_real_room }
 import ./wheels { season_color }
+import ../rules/track
 
 // The cat is drawn at every hour of the day, and small, so that they all fit. Each week that has
 // gone by leaves its track behind.
@@ -23,11 +24,18 @@ pub fn paint_parade(pen: Pen, puzzle: Puzzle, year: [DayOfNaps], today: Day) {
   }
 
   for stretch in year[today].stretches { line(pen, path_of(stretch), "#ffffff", 3.0) }
-  for nap in year[today].on_the_hour().sorted_by(it => it.spot.y) {
+  paint_hourly_cats(pen, puzzle.coat(), year[today].on_the_hour())
+}
+
+fn paint_hourly_cats(pen: Pen, coat: Coat, naps: [track.Nap]) {
+  // The hours go beside cats that are in a column, and below those that are in a row.
+  span = on_floor(naps.last()?.spot else return) - on_floor(naps[0].spot)
+  aside = if span.y.abs() > span.x.abs() { Point(42.0, 0.0) } else { Point(0.0, 30.0) }
+  for nap in naps.sorted_by(it => it.spot.y) {
     (point, scale) = (on_floor(nap.spot), 0.55 * scale_at(F64(nap.spot.y)))
-    paint_cat(pen, puzzle.coat(), point, scale)
+    paint_cat(pen, coat, point, scale)
     hour = 12 + nap.minute / 60
-    label(pen, "{hour}", point + Point(0.0, 30.0 * scale), 12, "#ffffff", halo: "#5a2c14")
+    label(pen, "{hour}", point + aside * scale, 12, "#ffffff", halo: "#5a2c14")
   }
 }
 

@@ -15,8 +15,11 @@
 .clues { padding-right: 1rem; border-right: 1px solid #ffffff20; text-align: center }
 .advice { line-height: 1.3 }
 .actions { display: flex; flex-wrap: wrap; justify-content: end; gap: 0.4rem }
+.actions > button:not(.primary, .ghost) { background: #ffffff18 }
 
 @media (width < 860px) {
   .coach { grid-template-columns: auto 1fr; padding: 0.5rem; font-size: 0.85rem }
   .actions { grid-column: 1 / -1 }
+  .actions > button { flex: auto; padding-inline: 0.4rem; font-size: 0.85rem }
+  .actions > button :global(svg) { display: none }
 }

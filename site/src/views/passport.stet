@@ -13,6 +13,7 @@ pub view Passport(on.close) {
   <dialog.Dialog class="roomy" aria-label="Cats found" on.close={on.close()}>
     <h2>"Cats found"</h2>
     <Picture
+      style.border-radius="8px"
       scene={game.solved}
       width={world.width}
       height={world.height}
