@@ -15,24 +15,23 @@ pub type Advice =
   | turn_dials
   | answer
   | refused_for_marks
+  | refused_for_nap(Minute)
   | refused_at(Minute)
 
 // This tells no more of the real home than the player has paid for, by snapshots or wrong answers.
 pub fn advise(home: Home, case: Case, model: Home) -> Advice {
-  claim if result is :refused_at(_) { case.wrong_answers.has(model) }
-
-  marks = marks_of(case.snapshots)
-  if case.wrong_answers.has(model) {
-    if not is_snug(model, marks) { return :refused_for_marks }
-    if telling_minute(home, model) is some(minute) and not case.has_snapshot(minute) {
-      return :refused_at(minute)
-    }
-  }
+  claim if result is :refused_at(_) | :refused_for_nap(_) { case.wrong_answers.has(model) }
 
   for snapshot in reverse case.snapshots {
     cat = nap_at(home, snapshot.minute) else continue
     if snapshot.mark is none { return :mark_cat(snapshot.minute) }
     if snapshot.mark != cat { return :move_mark(snapshot.minute) }
+  }
+
+  marks = marks_of(case.snapshots)
+  if case.wrong_answers.has(model) and telling_minute(home, model) is some(minute) {
+    if not is_snug(model, marks) { return :refused_for_marks }
+    return if nap_at(home, minute) is none { :refused_for_nap(minute) } else { :refused_at(minute) }
   }
 
   match marks.size {

@@ -16,6 +16,7 @@ pub view Coach() {
   <footer class="coach" class.refused={@is_refused}>
     <p class="reading clues"><small>"Clues used"</small>" "<b>"{game.case.clues()}"</b></p>
     <p class="advice" role="status">
+      if @is_refused { <b>"Nobody home! "</b> }
       match game.case.status {
         :open => "{wording(advise(game.puzzle.home, game.case, dials.home))}"
         :solved(_) => "You found {game.name} with {game.case.clues().with_noun("clue", "clues")}!"
@@ -29,7 +30,7 @@ pub view Coach() {
         <button
           class.primary={game.marks.size > 1}
           disabled={game.marks.is_empty() or @is_refused}
-          on.click={game.answer(dials.home)}
+          on.click={answer()}
         >
           <Icon name={icons.map_pin}/>"This is the place"
         </button>
@@ -71,9 +72,17 @@ fn wording(advice: Advice) -> Text {
       "Many homes fit one mark. A second snapshot, hours from the first, will narrow them down."
     :turn_dials => "Turn the dials until each ring lands on its cross. A ring is the model's sunbeam at that time."
     :answer => "Your model fits every mark. Is this the place?"
-    :refused_for_marks => "Nobody home! Your model doesn't fit all of your marks yet."
-    :refused_at(minute) =>
-      "Nobody home! Your model fits the marks, but it's wrong at {clock_text(minute)}."
+    :refused_for_marks => "Your model doesn't fit all of your marks yet."
+    :refused_for_nap(minute) =>
+      "Your model has a nap at {clock_text(minute)}, when {game.name} is out."
+    :refused_at(minute) => "Your model fits the marks, but it's wrong at {clock_text(minute)}."
+  }
+}
+
+fn answer() {
+  game.answer(dials.home)
+  if advise(game.puzzle.home, game.case, dials.home) is :refused_at(minute) {
+    game.set_clock(minute)
   }
 }
 
@@ -83,7 +92,10 @@ fn give_up() {
   is_sure = await dialog.confirm("Give up on this cat?", detail: detail, accept: "Show me")
 
   // The browser's Back button can change the cat while the question is open.
-  if is_sure and game.number == number { game.give_up() }
+  if not is_sure or game.number != number { return }
+  game.give_up()
+  game.set_clock(game.puzzle.tip)
+  dials.set(game.puzzle.home)
 }
 
 fn share() {

@@ -49,7 +49,9 @@ test "an answer that fits the marks but not the day is refused, with a time that
   set_dials(tab, 13, 354, 187)
   tab.click("This is the place")
   expect text_of(tab, ".advice").ends_with("fits the marks, but it's wrong at 15:53.")
-  mark_at(tab, 233)
+  tab.press_in("Ask for a snapshot", "enter")
+  expect tab.is_focused("Mark the cat") and text_of(tab, ".print b") == "15:53"
+  tab.click("Mark the cat")
   expect tab.count(css(".gap")) == 2 and tab.count(css(".gap.snug")) == 1
 }
 
@@ -62,6 +64,7 @@ test "giving up asks first, and earns no paws" {
   tab.click("Show me")
   expect tab.is_visible("Miso lives in Lisbon, Portugal")
   expect tab.is_visible(role(:img, "0 of 3 paws"))
+  expect text_of(tab, ".dial b") == "39°N | 14 September | 187° S"
 }
 
 test "the next cat starts afresh, and Back returns to the last one" {

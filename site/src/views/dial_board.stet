@@ -21,12 +21,13 @@ pub view DialBoard() {
 
 view LatitudeDial() {
   live reading = latitude_text(dials.home.latitude)
+  live city = if game.case.is_open() { nearest_city(dials.home.latitude) } else { game.puzzle.city }
 
   <div class="dial latitude">
     <p class="reading"><small>"Latitude"</small>" "<b>{@reading}</b></p>
     <Face
       width={world.width}
-      on.paint={paint_latitude(value, dials.home, nearest_city(dials.home.latitude))}
+      on.paint={paint_latitude(value, dials.home, @city)}
       on.turn={dials.set_latitude(latitude_at(value))}
     />
     <Slider
@@ -102,7 +103,7 @@ view Face(width: F64 = wheels.size, on.paint: Pen, on.turn: Point) {
     on.pointercancel={@held_by = none}
   >
     <Picture
-      scene={(dials.home, game.minute)}
+      scene={(dials.home, game.minute, game.case.is_open())}
       width={width}
       height={wheels.size}
       sharpness={3.0}

@@ -62,7 +62,7 @@ view Print(snapshot: Snapshot) {
     </div>
     <p class="tag"><b>{clock_text(snapshot.minute)}</b>" {@description}"</p>
     if game.cat_in_snapshot is some(spot) and snapshot.mark != spot {
-      <button class="small" on.click={game.mark(spot)}>"Mark the cat"</button>
+      <button class="small" autofocus on.click={game.mark(spot)}>"Mark the cat"</button>
     }
   </div>
 }
