@@ -11,7 +11,7 @@ import ./model_room { path_of }
 import ./pen { Pen, Point, blueprint, chalk, faint_chalk, label, line }
 import ./photo { paint_real_room }
 import ./wheels { season_color }
-import ../rules/track
+import ../rules/track { Nap }
 
 // The cat is drawn at every hour of the day, and small, so that they all fit. Each week that has
 // gone by leaves its track behind.
@@ -27,7 +27,7 @@ pub fn paint_parade(pen: Pen, puzzle: Puzzle, year: [DayOfNaps], today: Day) {
   paint_hourly_cats(pen, puzzle.coat(), year[today].on_the_hour())
 }
 
-fn paint_hourly_cats(pen: Pen, coat: Coat, naps: [track.Nap]) {
+fn paint_hourly_cats(pen: Pen, coat: Coat, naps: [Nap]) {
   // The hours go beside cats that are in a column, and below those that are in a row.
   span = on_floor(naps.last()?.spot else return) - on_floor(naps[0].spot)
   aside = if span.y.abs() > span.x.abs() { Point(42.0, 0.0) } else { Point(0.0, 30.0) }

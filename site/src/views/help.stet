@@ -21,8 +21,8 @@ pub view Help(on.close) {
       </dd>
       <dt>"Season"</dt>
       <dd>
-        "The day's track is straight at an equinox. It curls round the window in summer, and away "
-        "from it in winter."
+        "The day's track is straight at an equinox. Outside the tropics, it curls round the "
+        "window in summer, and away from it in winter."
       </dd>
       <dt>"Window"</dt>
       <dd>

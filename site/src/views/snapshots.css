@@ -1,12 +1,12 @@
 .greeting {
   position: absolute;
-  inset: 7% 58% auto 5.5%;
+  inset: 9% 56% auto 5.5%;
   display: grid;
   gap: 2.6cqw;
   color: #5a2c14;
-  font: italic 3.3cqw / 1.3 var(--font-heading);
+  font: italic 3.1cqw / 1.3 var(--font-heading);
 }
-.greeting h2 { margin: 0; color: #93381a; font: italic 700 6.4cqw / 1.05 var(--font-heading) }
+.greeting h2 { margin: 0; color: #93381a; font: italic 700 5.4cqw / 1.05 var(--font-heading) }
 
 @media (prefers-reduced-motion: no-preference) {
   .print { animation: develop 0.6s ease-out }
