@@ -76,7 +76,8 @@ pub fn Case.answer(edit self, puzzle: Puzzle, answer: Home) {
   }
 
   claim if @is_open() { @wrong_answers.has(answer) }
-  claim if not @is_open() or old @wrong_answers.has(answer) { @clues() == old @clues() }
+  claim @clues()
+    == old @clues() + (if @is_open() and not old @wrong_answers.has(answer) { 1 } else { 0 })
   claim old @is_open() or identical(self, old self)
 
   if not @is_open() { return }

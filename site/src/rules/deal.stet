@@ -65,7 +65,7 @@ fn tip_for(home: Home) -> Minute? {
 }
 
 pub fn deal(number: CatNumber) -> Puzzle {
-  claim result.number == number
+  claim result.number == number and sunny_minutes(result.home) >= 240
 
   // A stride that shares no factor with the number of cities visits them all before it repeats.
   city = City.all[(number * 22 + 53) % City.all.size]

@@ -85,10 +85,20 @@ pub proof fn right_answers_pass(home: Home) {
   claim is_same_track(home, Home { ..home, day: twin_day(home.day) })
 }
 
-// No snapshot of the cat could show an accepted answer to be out by more than 10 cm.
-pub proof fn wrong_answers_fail(home: Home, answer: Home, minute: Minute) {
-  require is_same_track(home, answer)
-  claim if nap_at(home, minute) is some(cat) {
-    beam_at(answer, minute) is some(beam) and cat.squared_distance(beam) <= 10 * 10
+// This says "within 10 cm" afresh, so that a slip in `are_close` can't pass unnoticed.
+spec fn is_within_10_cm(cat: Spot, beam: Spot?) -> Bool {
+  beam is some(it) and (cat.x - it.x) * (cat.x - it.x) + (cat.y - it.y) * (cat.y - it.y) <= 100
+}
+
+// Whether, if the first room has a cat at this time, the second room's beam is on it.
+spec fn keeps_up(first: Home, second: Home, minute: Minute) -> Bool {
+  cat = nap_at(first, minute) else return true
+  is_within_10_cm(cat, beam_at(second, minute))
+}
+
+// An answer is accepted just when no snapshot of either cat could show it to be over 10 cm out.
+pub proof fn judging_is_fair(home: Home, answer: Home) {
+  claim is_same_track(home, answer) == every minute in -720..720 {
+    keeps_up(home, answer, minute) and keeps_up(answer, home, minute)
   }
 }

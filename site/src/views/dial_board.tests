@@ -1,5 +1,5 @@
 import test_tabs { BrowserTab, css, open_tab }
-import ../helpers { ask_at, floor_color, set_dials }
+import ../helpers { ask_at, floor_color, hex, set_dials }
 
 with test_tabs
 
@@ -78,4 +78,18 @@ test "with the true home on its dials, the model lights the same tiles as the sn
     expect (floor_color(tab, "The model room", x, y).r > 180) == is_lit
     expect (floor_color(tab, "The snapshot", x, y).r > 240) == is_lit
   }
+}
+
+fn dial_color(tab: BrowserTab, dial: Str, across: F64, down: F64) -> Text {
+  canvas = css(".{dial} canvas")
+  box = tab.bounding_box(css(".{dial} .face"))
+  hex(tab.color_at(canvas, box.width * across, box.height * down))
+}
+
+test "each dial's knob is drawn at its setting" {
+  tab = open_tab("/")
+  knobs = [("latitude", 0.022, 0.76), ("date", 0.93, 0.5), ("window", 0.08, 0.5)]
+  expect knobs.all(((dial, x, y)) => dial_color(tab, dial, x, y) != "#eaf4ff")
+  set_dials(tab, -40, 91, 270)
+  expect knobs.all(((dial, x, y)) => dial_color(tab, dial, x, y) == "#eaf4ff")
 }
