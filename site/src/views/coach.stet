@@ -87,12 +87,9 @@ fn answer() {
 }
 
 fn give_up() {
-  number = game.number
   detail = "You'll see where {game.name} lives, and earn no paws."
   is_sure = await dialog.confirm("Give up on this cat?", detail: detail, accept: "Show me")
-
-  // The browser's Back button can change the cat while the question is open.
-  if not is_sure or game.number != number { return }
+  if not is_sure { return }
   game.give_up()
   game.set_clock(game.puzzle.tip)
   dials.set(game.puzzle.home)

@@ -78,3 +78,18 @@ test "the next cat starts afresh, and Back returns to the last one" {
   tab.back()
   expect text_of(tab, ".yours") == "You had it exactly."
 }
+
+test "a question or a chart that's left open isn't carried over to another cat" {
+  tab = open_tab("/")
+  find_miso(tab)
+  tab.visit("/?cat=3")
+  tab.click("1 found")
+  tab.click(css(".found a"))
+  tab.click("Next cat")
+  mark_at(tab, 180)
+  tab.click(each("Give up", "Chart (+1 clue)"))
+  tab.back()
+  tab.back()
+  expect tab.is_visible("No. 3, Biscuit") and tab.is_visible("Ask for a snapshot")
+  expect tab.count(role(:dialog)) == 0 and text_of(tab, ".clues") == "Clues used 0"
+}

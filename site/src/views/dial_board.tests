@@ -92,4 +92,7 @@ test "each dial's knob is drawn at its setting" {
   expect knobs.all(((dial, x, y)) => dial_color(tab, dial, x, y) != "#eaf4ff")
   set_dials(tab, -40, 91, 270)
   expect knobs.all(((dial, x, y)) => dial_color(tab, dial, x, y) == "#eaf4ff")
+
+  // At 40°S, the noon sun is at the top of the compass.
+  expect dial_color(tab, "window", 0.5, 0.07) == "#ffcf6b"
 }

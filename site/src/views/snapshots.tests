@@ -21,6 +21,15 @@ test "a snapshot shows the cat in its patch of sun" {
   expect floor_color(tab, "The snapshot", 110, 105).r < 210
 }
 
+test "at 15:00 the hour hand of the clock on the wall points to the right" {
+  tab = open_tab("/")
+  ask_at(tab, 180)
+  photo = role(:img, "The snapshot")
+  scale = tab.bounding_box(photo).width / 720.0
+  expect tab.color_at(photo, 539.0 * scale, 78.0 * scale).r < 80
+  expect tab.color_at(photo, 521.0 * scale, 78.0 * scale).r > 180
+}
+
 test "the same snapshot can't be asked for twice, but the next minute's can" {
   tab = open_tab("/")
   tab.double_click("Ask for a snapshot")

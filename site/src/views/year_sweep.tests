@@ -35,9 +35,11 @@ test "winding the year stops it, and shows that day's naps" {
   wait(1s)
   expect text_of(tab, ".parade .tag") == "21 June 5 h 58 min of naps"
   expect hex(floor_color(tab, "A year of naps", 132, 53)) != "#ee9440"
+  expect floor_color(tab, "A year of naps", 50, 110).r < 240
   tab.type("Day of the year", "256")
   expect text_of(tab, ".parade .tag") == "14 September 7 h 37 min of naps"
   expect hex(floor_color(tab, "A year of naps", 132, 53)) == "#ee9440"
+  expect floor_color(tab, "A year of naps", 50, 110).r > 240
 }
 
 fn strip_color(tab: BrowserTab, day: F64, hour: F64) -> Text {
