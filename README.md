@@ -68,3 +68,4 @@ the dealing changes what they mean.
 
 It uses Stet's look, dialogs, toasts and icons. It leaves out extra/data_table, since the snapshots
 and the cats are rows of pictures, and tooltips, since its hints have to show on a touch screen.
+The dials don't use extra/gestures, which is for panning and zooming.
