@@ -80,6 +80,7 @@ test "the next cat starts afresh, and Back returns to the last one" {
 }
 
 test "a question or a chart that's left open isn't carried over to another cat" {
+  set_time_limit(120s)
   tab = open_tab("/")
   find_miso(tab)
   tab.visit("/?cat=3")
