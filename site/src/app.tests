@@ -36,6 +36,19 @@ test "a cat that's found gets a pin and a portrait, and one that's given up on d
   expect tab.is_visible("Miso lives in Lisbon, Portugal") and tab.count(role(:dialog)) == 0
 }
 
+test "a link opens the home that deal.tests has for its number" {
+  (number, heading, home) = each(
+    (2, "Magellan lives in Darwin, Australia", "12°S, 7 February, facing 261° W"),
+    (42, "Pepper lives in Quito, Ecuador", "0°, 31 January, facing 136° SE"),
+    (999, "Ptolemy lives in Hanoi, Vietnam", "21°N, 1 February, facing 143° SE"),
+  )
+  tab = open_tab("/?cat={number}")
+  tab.set_frame_rate(2)
+  tab.click("Give up")
+  tab.click("Show me")
+  expect tab.is_visible(heading) and text_of(tab, ".truth b") == home
+}
+
 test "a phone shows the model, its dials and the coach together, with nothing cut off" {
   tab = open_tab("/")
   tab.resize(360, 680)

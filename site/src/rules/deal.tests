@@ -1,3 +1,5 @@
+import codec
+import sha256
 import ./cities { City }
 import ./sun { Home }
 import ./track { track_of }
@@ -9,6 +11,29 @@ test "every cat is dealt a room, with four hours of sun and a tip on the hour" {
     puzzle = deal(number)
     expect track_of(puzzle.home).size >= 240 and puzzle.tip % 60 == 0
   }
+}
+
+fn address_of(number: CatNumber) -> Text {
+  puzzle = deal(number)
+  home = puzzle.home
+  "{puzzle.name()} {puzzle.city.name} {home.latitude} {home.day} {home.facing}"
+}
+
+test address_of {
+  1   => "Miso lisbon 39 256 187"
+  2   => "Magellan darwin -12 37 261"
+  42  => "Pepper quito 0 30 136"
+  999 => "Ptolemy hanoi 21 31 143"
+}
+
+// Links and saved cases name a home only by its cat's number. If this fails, some of them now mean
+// another home, so mend the change and not the digest. New cats can have numbers after 999.
+test "none of the 999 cats has moved house" {
+  set_time_limit(120s)
+  var directory = ""
+  for number in 1..=999 { directory.add("{address_of(number)}\n") }
+  expect codec.hex(sha256.sha256(directory))
+    == "02bab1407cc32124c04ff5b15cb4274a798a39477213b88c2605884ac06d0695"
 }
 
 test "no city comes up twice until they all have" {
