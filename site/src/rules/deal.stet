@@ -28,6 +28,7 @@ pub type Puzzle {
   claim sunny_minutes(@home) >= least_sunny_minutes
   claim @home.latitude == @city.latitude
   claim is_in_plain_view(@home, @tip)
+  claim nap_at(@home, @tip) is not none
 
 pub fn Puzzle.name(self) -> Text { names[(@number - 1) % names.size] }
 pub fn Puzzle.coat(self) -> Coat { Coat.all[(@number - 1) % Coat.all.size] }

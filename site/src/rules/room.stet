@@ -62,10 +62,18 @@ pub fn beam_at(home: Home, minute: Minute) -> Spot? {
   }
 }
 
+// This gives the floor's 400 by 320 cm and the cat's 15 cm afresh, so that a slip in `is_inside` or
+// in a constant can't pass unnoticed.
+spec fn is_15_cm_from_every_wall(spot: Spot) -> Bool {
+  spot.x + 200 >= 15 and 200 - spot.x >= 15 and spot.y >= 15 and 320 - spot.y >= 15
+}
+
 // Where the cat is asleep. It's none when there's no sunbeam to lie in, and the cat is out.
 pub fn nap_at(home: Home, minute: Minute) -> Spot? {
   claim result is none or result == beam_at(home, minute)
   claim (result is not none) == (beam_at(home, minute) is some(beam) and beam.is_inside(elbow_room))
+  claim (result is not none)
+    == (beam_at(home, minute) is some(beam) and is_15_cm_from_every_wall(beam))
 
   // The cat is never shown asleep at night, or in a wall.
   claim if result is some(cat) { not (sun_at(home, minute).up <= 0.0) and cat.is_inside(1) }
