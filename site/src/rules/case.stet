@@ -24,14 +24,31 @@ pub type Case {
   claim every later in 0..@snapshots.size {
     every earlier in 0..later { @snapshots[earlier].minute != @snapshots[later].minute }
   }
+  // No move changes a case that's over, gives a clue back or changes whose case it is. That goes
+  // for a move that's added later too.
+  claim every method {
+    (old @status == :open or identical(self, old self))
+      and @clues() >= old @clues()
+      and @number == old @number
+  }
 
 pub Case is Json
 
-pub fn Case.new(number: CatNumber) -> Case { Case { number } }
+pub fn Case.new(number: CatNumber) -> Case {
+  claim result.number == number and result.status == :open and result.clues() == 0
 
-pub fn Case.is_open(self) -> Bool { @status is :open }
+  Case { number }
+}
+
+pub fn Case.is_open(self) -> Bool {
+  claim result == (@status == :open)
+
+  @status is :open
+}
 
 pub fn Case.has_snapshot(self, minute: Minute) -> Bool {
+  claim result == any snapshot in @snapshots { snapshot.minute == minute }
+
   @snapshots.any(snapshot => snapshot.minute == minute)
 }
 
@@ -41,6 +58,17 @@ pub fn Case.clues(self) -> Int {
 }
 
 pub fn Case.paws(self) -> Int {
+  claim result
+    == if @status is not :solved(_) {
+      0
+    } else if @clues() <= 2 {
+      3
+    } else if @clues() <= 4 {
+      2
+    } else {
+      1
+    }
+
   if @status is :solved(_) { paws_for(@clues()) } else { 0 }
 }
 
@@ -58,12 +86,20 @@ pub fn Case.ask(edit self, minute: Minute) {
     identical(self, old self)
   }
 
+  claim identical(self, Case { ..old self, snapshots: @snapshots })
+
   if @is_open() and not @has_snapshot(minute) { @snapshots.push(Snapshot { minute }) }
 }
 
 pub fn Case.mark(edit self, minute: Minute, spot: Spot) {
   claim @clues() == old @clues()
   claim old @is_open() or identical(self, old self)
+  claim identical(self, Case { ..old self, snapshots: @snapshots })
+  claim @snapshots.size == old @snapshots.size
+  claim every index, was in old @snapshots {
+    @snapshots[index]
+      == if old @is_open() and was.minute == minute { Snapshot { minute, mark: spot } } else { was }
+  }
 
   index = @snapshots.find_where(snapshot => snapshot.minute == minute) else return
   if @is_open() { @snapshots[index].mark = spot }
@@ -79,6 +115,8 @@ pub fn Case.answer(edit self, puzzle: Puzzle, answer: Home) {
   claim @clues()
     == old @clues() + (if @is_open() and not old @wrong_answers.has(answer) { 1 } else { 0 })
   claim old @is_open() or identical(self, old self)
+  claim identical(self, Case { ..old self, wrong_answers: @wrong_answers, status: @status })
+  claim @wrong_answers == old @wrong_answers or @wrong_answers == old @wrong_answers + [answer]
 
   if not @is_open() { return }
   if is_same_track(puzzle.home, answer) {
@@ -90,12 +128,15 @@ pub fn Case.answer(edit self, puzzle: Puzzle, answer: Home) {
 
 pub fn Case.use_chart(edit self) {
   claim old @is_open() or identical(self, old self)
+  claim if old @is_open() { identical(self, Case { ..old self, has_used_chart: true }) }
+  claim @clues() == old @clues() + (if old @is_open() and not old @has_used_chart { 1 } else { 0 })
 
   if @is_open() { @has_used_chart = true }
 }
 
 pub fn Case.give_up(edit self) {
   claim old @is_open() or identical(self, old self)
+  claim if old @is_open() { identical(self, Case { ..old self, status: :given_up }) }
 
   if @is_open() { @status = :given_up }
 }
