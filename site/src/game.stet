@@ -8,7 +8,7 @@ import ./rules/fit { marks_of, settled }
 import ./rules/room { Spot, nap_at }
 import ./rules/sun { Home }
 
-live saved = storage.slot("cases", Casebook {})
+live saved = storage.slot("cases", Casebook())
 
 // This is fixed as the page opens, so that solving a case doesn't move straight on to the next.
 var resumed = @saved.value.cat_to_resume()
