@@ -1,0 +1,70 @@
+import json
+import test_tabs { BrowserTab, open_blank_tab, open_tab, role }
+import ./helpers { album, ask_at, find_miso, mark_at, set_dials, text_of }
+import ./rules/casebook { Casebook }
+
+with test_tabs
+
+// This is how the first version of the page saved a solved case, a lost one and an open one.
+const first_save = `{"cases":[`
+  + `{"number":1,"snapshots":[{"minute":0,"mark":{"x":9,"y":74}},{"minute":400}],`
+  + `"wrong_answers":[{"latitude":20,"day":354,"facing":150}],"has_used_chart":true,`
+  + `"status":{"solved":{"latitude":40,"day":86,"facing":187}}},`
+  + `{"number":2,"snapshots":[],"wrong_answers":[],"has_used_chart":false,"status":"given_up"},`
+  + `{"number":3,"snapshots":[{"minute":120,"mark":{"x":67,"y":218}}],`
+  + `"wrong_answers":[],"has_used_chart":false,"status":"open"}]}`
+
+fn saved_in(tab: BrowserTab) -> Casebook {
+  json.decode<Casebook>(tab.stored(:local, "cases") else panic("nothing was saved"))
+}
+
+test "what the first version saved still means the same" {
+  tab = open_blank_tab()
+  tab.store(:local, "cases", first_save)
+  tab.store(:local, "dials", `[[3,{"latitude":67,"day":252,"facing":230}]]`)
+  tab.visit("/")
+  expect tab.is_visible("No. 3, Biscuit") and album(tab) == ["14:00 0 cm off"]
+  expect text_of(tab, ".advice").starts_with("Many homes fit one mark")
+  tab.visit("/?cat=1")
+  expect text_of(tab, ".advice") == "You found Miso with 4 clues!"
+  expect tab.is_visible(role(:img, "2 of 3 paws")) and tab.is_visible("1 found")
+}
+
+test "a tab that slept through another's moves can't win a case that's over, or lose the others" {
+  tab = open_tab("/?cat=2")
+  mark_at(tab, 180)
+  set_dials(tab, -12, 37, 261)
+  tab.store(:local, "cases", first_save, is_heard: false)
+  tab.click("This is the place")
+  expect text_of(tab, ".advice") == "Magellan slept through the whole search."
+  expect saved_in(tab) == json.decode<Casebook>(first_save)
+}
+
+test "two tabs that look for different cats keep both cases" {
+  set_time_limit(120s)
+  (first, second) = (open_tab("/?cat=4"), open_tab("/?cat=7"))
+  ask_at(first, 120)
+  ask_at(second, -120)
+  ask_at(first, 180)
+  book = saved_in(second)
+  expect book.case_for(4).snapshots.map(it => it.minute) == [120, 180]
+  expect book.case_for(7).snapshots.map(it => it.minute) == [-120]
+}
+
+test "a cat can still be found when the browser won't save" {
+  tab = open_tab("/")
+  tab.set_storage_full(true)
+  find_miso(tab)
+  expect text_of(tab, ".advice") == "You found Miso with 2 clues!"
+}
+
+test "a player with 998 cases behind them resumes the last, and can play it" {
+  var book = Casebook()
+  for number in 1..=998 { book.change(number, it => it.give_up()) }
+  tab = open_blank_tab()
+  tab.store(:local, "cases", json.encode(book))
+  tab.visit("/")
+  tab.click("Ask for a snapshot")
+  expect tab.is_visible("No. 999, Ptolemy") and album(tab) == ["11:00 unmarked"]
+  expect saved_in(tab).cases.size == 999
+}
