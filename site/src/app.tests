@@ -1,5 +1,7 @@
-import test_tabs { css, open_tab, role }
-import ./helpers { ask_at, find_miso, hex, set_dials, text_of }
+import test_tabs { BrowserTab, css, open_tab, role }
+import ./helpers { ask_at, find_miso, floor_color, hex, mark_at, set_dials, text_of }
+import ./rules/deal { Puzzle, deal }
+import ./rules/room { nap_at }
 
 with test_tabs
 
@@ -47,6 +49,45 @@ test "a link opens the home that deal.tests has for its number" {
   tab.click("Give up")
   tab.click("Show me")
   expect tab.is_visible(heading) and text_of(tab, ".truth b") == home
+}
+
+// The page's words, less the cat's number, and its colors wherever one of these homes could show.
+fn on_show(tab: BrowserTab, number: Int, suspects: [Puzzle]) -> Text {
+  var shown = tab.screen().replace("cat={number}", "").replace("No. {number}", "")
+  map = css(".latitude canvas")
+  box = tab.bounding_box(css(".latitude .face"))
+  for suspect in suspects {
+    x = box.width * F64(180 + suspect.city.longitude) / 360.0
+    y = box.height * F64(80 - suspect.city.latitude) / 160.0
+    cat = nap_at(suspect.home, suspect.tip) else panic("the cat is out")
+    shown.add(hex(tab.color_at(map, x, y)))
+    shown.add(hex(floor_color(tab, "The model room", cat.x, cat.y)))
+  }
+
+  shown
+}
+
+// Cats 110 and 915 share a name and a postcard, and lie on the same spot at 11:07. But one lives in
+// Hobart, and the other in Helsinki.
+test "until there's an answer, the page doesn't show whether the dials are right" {
+  set_time_limit(120s)
+  suspects = [deal(110), deal(915)]
+  var sessions = List<List<Text>>()
+  for puzzle in suspects {
+    tab = open_tab("/?cat={puzzle.number}", browser: puzzle.city.name)
+    var seen: List<Text> = [on_show(tab, puzzle.number, suspects)]
+    mark_at(tab, -53)
+    for suspect in suspects {
+      set_dials(tab, suspect.home.latitude, suspect.home.day, suspect.home.facing)
+      seen.push(on_show(tab, puzzle.number, suspects))
+    }
+
+    sessions.push(seen)
+    tab.click("This is the place")
+    expect text_of(tab, ".advice").starts_with("You found") == (puzzle.city == :helsinki)
+  }
+
+  expect sessions[0] == sessions[1]
 }
 
 test "a phone shows the model, its dials and the coach together, with nothing cut off" {

@@ -1,10 +1,10 @@
 // What the player should do next.
 import ./calendar { Minute }
-import ./case { Case }
+import ./case { Case, Snapshot }
 import ./fit { is_snug, marks_of }
 import ./room { nap_at }
 import ./sun { Home }
-import ./track { telling_minute }
+import ./track { agree_at, is_same_track, telling_minute }
 
 pub type Advice =
   | ask_first
@@ -18,9 +18,46 @@ pub type Advice =
   | refused_for_nap(Minute)
   | refused_at(Minute)
 
+// Whether the snapshot has a cat, and no mark on it.
+spec fn needs_marking(home: Home, snapshot: Snapshot) -> Bool {
+  nap_at(home, snapshot.minute) is some(cat) and snapshot.mark != cat
+}
+
+spec fn reminder_for(snapshot: Snapshot) -> Advice {
+  if snapshot.mark is none { :mark_cat(snapshot.minute) } else { :move_mark(snapshot.minute) }
+}
+
+spec fn is_always_out(home: Home, case: Case) -> Bool {
+  every snapshot in case.snapshots { nap_at(home, snapshot.minute) is none }
+}
+
 // This tells no more of the real home than the player has paid for, by snapshots or wrong answers.
 pub fn advise(home: Home, case: Case, model: Home) -> Advice {
   claim if result is :refused_at(_) | :refused_for_nap(_) { case.wrong_answers.has(model) }
+
+  // A missing or stray mark is pointed out first. After that, a wrong answer always gets a reason.
+  spec unmarked = case.snapshots.last_where(it => needs_marking(home, it))
+  claim if unmarked is some(it) { result == reminder_for(it) }
+  claim (result is :refused_for_marks | :refused_for_nap(_) | :refused_at(_))
+    == (unmarked is none and case.wrong_answers.has(model) and not is_same_track(home, model))
+
+  // Whatever the coach says is true.
+  spec mark_count = marks_of(case.snapshots).size
+  spec fits = is_snug(model, marks_of(case.snapshots))
+  claim match result {
+    :ask_first => case.snapshots.is_empty()
+    :try_another_time => case.snapshots.size > 0 and is_always_out(home, case)
+    :mark_cat(_) | :move_mark(_) => unmarked is not none
+    :ask_second => mark_count == 1
+    :turn_dials => mark_count >= 2 and not fits
+    :answer => mark_count >= 2 and fits
+    :refused_for_marks => not fits
+    :refused_for_nap(at) => fits and nap_at(home, at) is none and nap_at(model, at) is not none
+    :refused_at(at) => fits and nap_at(home, at) is not none and not agree_at(home, model, at)
+  }
+
+  claim if result is :ask_first | :try_another_time { mark_count == 0 }
+  claim if result is :refused_at(at) | :refused_for_nap(at) { telling_minute(home, model) == at }
 
   for snapshot in reverse case.snapshots {
     cat = nap_at(home, snapshot.minute) else continue
@@ -39,4 +76,18 @@ pub fn advise(home: Home, case: Case, model: Home) -> Advice {
     1 => :ask_second
     else => if is_snug(model, marks) { :answer } else { :turn_dials }
   }
+}
+
+// A wrong answer buys one time at which it's wrong, and whether the cat is in then.
+spec fn is_refused_alike(home: Home, other: Home, answer: Home) -> Bool {
+  telling_minute(home, answer) == telling_minute(other, answer)
+    and (telling_minute(home, answer) is not some(minute)
+      or (nap_at(home, minute) is none) == (nap_at(other, minute) is none))
+}
+
+// The coach gives nothing away: two homes that the clues can't tell apart get the same advice.
+pub proof fn advice_keeps_the_secret(home: Home, other: Home, case: Case, model: Home) {
+  require every it in case.snapshots { nap_at(home, it.minute) == nap_at(other, it.minute) }
+  require not case.wrong_answers.has(model) or is_refused_alike(home, other, model)
+  claim advise(home, case, model) == advise(other, case, model)
 }

@@ -55,6 +55,15 @@ test "an answer that fits the marks but not the day is refused, with a time that
   expect tab.count(css(".gap")) == 2 and tab.count(css(".gap.snug")) == 1
 }
 
+test "an answer whose only fault is an extra nap is told so, and the clock stays put" {
+  tab = open_tab("/")
+  mark_at(tab, 0)
+  set_dials(tab, 40, 251, 187)
+  tab.click("This is the place")
+  expect text_of(tab, ".advice") == "Nobody home! Your model has a nap at 15:55, when Miso is out."
+  expect text_of(tab, ".clock b") == "12:00"
+}
+
 test "giving up asks first, and earns no paws" {
   tab = open_tab("/")
   tab.click("Give up")
