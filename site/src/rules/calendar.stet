@@ -10,7 +10,7 @@ pub type Day = Int where 0 <= it < days_in_year
 // Whole minutes from local noon, when the sun is highest. The morning's are negative.
 pub type Minute = Int where -720 <= it < 720
 
-// The page's clock runs from 04:00 to 20:00, which takes in every nap.
+// The page's clock runs from 04:00 to 20:00, which takes in every nap (see nap_hours.stet).
 pub const earliest = -480
 pub const latest = 480
 

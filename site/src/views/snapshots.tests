@@ -39,6 +39,17 @@ test "the same snapshot can't be asked for twice, but the next minute's can" {
   expect tab.texts(css(".album b")) == ["12:00", "12:01"]
 }
 
+test "the clock runs from 04:00 to 20:00, which is proved to take in every nap" {
+  tab = open_tab("/")
+  for (end, beyond) in [("-480", "A minute earlier"), ("480", "A minute later")] {
+    tab.type("Time of day", end)
+    tab.click(beyond)
+    tab.click("Ask for a snapshot")
+  }
+
+  expect album(tab) == ["04:00 no cat", "20:00 no cat"]
+}
+
 test "moving the clock gives no free look at the cat, and a thumbnail sets the clock back" {
   tab = open_tab("/")
   ask_at(tab, 120)
