@@ -3,12 +3,17 @@ import icons { Icon }
 import widgets/dialog
 import widgets/toasts
 import ./game
+import ./rules/case { Case }
 import ./views/coach { Coach }
 import ./views/ending { Ending }
 import ./views/help { Help }
 import ./views/model { Model }
 import ./views/passport { Passport }
 import ./views/snapshots { Snapshots }
+
+// Giving up can't be undone, so nothing on the page does it without a yes from the player.
+claim before game.give_up() { dialog.confirm returned true }
+claim never uses Case.give_up except [game.give_up]
 
 view Page() {
   <div class="page dark">
