@@ -5,6 +5,7 @@ import ./camera { Place }
 test "the cat is in the middle of the patch that's painted" (home: Home) {
   for minute in -480..480 by 20 {
     cat = nap_at(home, minute) else continue
+    expect is_shining_in(sun_at(home, minute))
     corners = panes().flat_map(pane => patch_on_floor(pane, sun_at(home, minute)))
     touches_wall = corners.any(corner => corner.x.abs() > 199.9 or corner.y > 319.9)
     if touches_wall { continue }

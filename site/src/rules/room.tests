@@ -1,4 +1,5 @@
 import ./calendar { earliest, latest }
+import ./plain_sun { landing_of }
 import ./sun { Home, sun_at }
 
 // At noon on this day the sun is 45 degrees up, and the window's middle is a meter from the floor.
@@ -29,6 +30,31 @@ test "a sleeping cat sees the sun in the middle of the window" (home: Home) {
     (right, ahead, up) = (-F64(cat.x), F64(cat.y), 100.0)
     cosine = (right * sun.right + ahead * sun.ahead + up * sun.up) / right.hypot(ahead).hypot(up)
     expect cosine > 0.5.to_radians().cos()
+  }
+}
+
+fn expect_plain_beams(home: Home) {
+  for minute in -720..720 {
+    plain = landing_of(home, minute, 0.0, 100.0)
+    if beam_at(home, minute) is some(beam) {
+      expect plain is some((x, y))
+        and x.is_near(F64(beam.x), 0.501)
+        and y.is_near(F64(beam.y), 0.501)
+    } else {
+      expect plain is not some((x, y)) or max(x.abs(), y.abs()) > 10_000.0
+    }
+  }
+}
+
+test "all day, the beam is where the sun's altitude and azimuth put it" (home: Home) {
+  expect_plain_beams(home)
+}
+
+test "the beam is in place on the equator, the tropics and the last latitudes, in each season" {
+  for latitude in [-70, -23, 0, 23, 70] {
+    for day in [0, 80, 171, 262, 353, 354, 364] {
+      for facing in [0, 90, 225, 359] { expect_plain_beams(Home { latitude, day, facing }) }
+    }
   }
 }
 
