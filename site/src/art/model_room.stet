@@ -23,6 +23,11 @@ const finish = Finish {
 pub data ModelRoom { home: Home, minute: Minute, marks: List<Mark> }
 
 pub fn paint_model_room(pen: Pen, model: ModelRoom) {
+  // The model is lit by the sun of its own home and minute, just as a snapshot is.
+  claim paint_patch called
+  claim before paint_patch(_, light, _) { identical(light, sun_at(model.home, model.minute)) }
+  claim before paint_shaft(_, light) { identical(light, sun_at(model.home, model.minute)) }
+
   sun = sun_at(model.home, model.minute)
   paint_walls(pen, finish)
   paint_floor(pen, finish)

@@ -26,6 +26,16 @@ const finish = Finish {
 pub data Photo { home: Home, minute: Minute, coat: Coat, marks: List<Mark> = [] }
 
 pub fn paint_photo(pen: Pen, photo: Photo) {
+  // A snapshot is lit by the sun of its own home and minute, just as the model room is.
+  claim paint_patch called
+  claim before paint_patch(_, sun, _) { identical(sun, sun_at(photo.home, photo.minute)) }
+  claim before paint_shaft(_, sun) { identical(sun, sun_at(photo.home, photo.minute)) }
+
+  // It shows the cat if it's in, and where it's asleep.
+  claim paint_cat_on_floor.calls.size
+    == if nap_at(photo.home, photo.minute) is none { 0 } else { 1 }
+  claim before paint_cat_on_floor(_, _, spot, _) { nap_at(photo.home, photo.minute) == spot }
+
   paint_real_room(pen, photo.home, photo.minute)
   if nap_at(photo.home, photo.minute) is some(spot) {
     paint_cat_on_floor(pen, photo.coat, spot, photo.minute / 50)

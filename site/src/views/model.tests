@@ -1,5 +1,8 @@
-import test_tabs { open_tab, role }
-import ../helpers { floor_color, hex, mark_at, pixel_of, set_dials, text_of }
+import test_tabs { BrowserTab, open_tab, role }
+import ../art/camera { Place, project }
+import ../helpers { ask_at, floor_color, hex, mark_at, pixel_of, set_dials, text_of }
+import ../rules/deal { deal }
+import ../rules/plain_sun { landing_of }
 
 with test_tabs
 
@@ -29,4 +32,44 @@ test "a mark's ring goes round the model's beam at the mark's time, whatever the
   middle = pixel_of(tab, "The model room", 141, 100)
   radius = 12.0 * tab.bounding_box(model).width / 720.0
   expect hex(tab.color_at(model, middle.x - radius, middle.y)) == "#ff6f61"
+}
+
+// Two points on each side of the window's frame, and a step along the floor into its light.
+const frame = [
+  (-42.0, 45.0, Place(0.0, 1.5, 0.0)), (42.0, 45.0, Place(0.0, 1.5, 0.0)),
+  (-42.0, 155.0, Place(0.0, -1.5, 0.0)), (42.0, 155.0, Place(0.0, -1.5, 0.0)),
+  (-50.0, 55.0, Place(1.5, 0.0, 0.0)), (-50.0, 145.0, Place(1.5, 0.0, 0.0)),
+  (50.0, 55.0, Place(-1.5, 0.0, 0.0)), (50.0, 145.0, Place(-1.5, 0.0, 0.0)),
+]
+
+fn redness(tab: BrowserTab, picture: Str, place: Place) -> Int {
+  canvas = role(:img, picture)
+  pixel = project(place) * (tab.bounding_box(canvas).width / camera.width)
+  tab.color_at(canvas, pixel.x, pixel.y).r
+}
+
+test "in both rooms, the patch's edges are within 1.5 cm of where the sun puts them" {
+  set_time_limit(120s)
+
+  // In the first three, the patch's far edge moves by over 2 cm in a minute.
+  (number, minute) = each(
+    (2, 247),    // 12°S, late on a summer afternoon.
+    (7, -247),   // 9°N, early in the morning.
+    (42, -233),  // The equator.
+    (8, -37),    // 38°S, on a winter morning.
+    (110, 23),   // 43°S.
+    (6, -173),   // 54°N, on a spring morning.
+  )
+  home = deal(number).home
+  tab = open_tab("/?cat={number}")
+  ask_at(tab, minute)
+  set_dials(tab, home.latitude, home.day, home.facing)
+  for (across, height, inward) in frame {
+    (x, y) = landing_of(home, minute, across, height) else panic("the sun is down")
+    edge = Place(x, y, 0.0)
+    for (picture, sunlit) in [("The snapshot", 240), ("The model room", 180)] {
+      expect redness(tab, picture, edge - inward) <= sunlit
+      expect redness(tab, picture, edge + inward) > sunlit
+    }
+  }
 }
