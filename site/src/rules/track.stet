@@ -10,6 +10,11 @@ pub data Nap { minute: Minute, spot: Spot }
 
 pub fn track_of(home: Home) -> List<Nap> {
   claim every nap in result { nap_at(home, nap.minute) == nap.spot }
+  claim every minute in -720..720 {
+    if nap_at(home, minute) is some(spot) { result.has(Nap { minute, spot }) }
+  }
+
+  claim every index in 1..result.size { result[index - 1].minute < result[index].minute }
 
   var naps = List<Nap>()
   for minute in -720..720 {
@@ -19,10 +24,22 @@ pub fn track_of(home: Home) -> List<Nap> {
   naps
 }
 
+spec fn is_unbroken(naps: [Nap]) -> Bool {
+  naps.size > 0 and every index, nap in naps { nap.minute == naps[0].minute + index }
+}
+
 // The track, cut wherever the cat leaves. A high noon sun can break a day's naps in two.
 pub fn stretches_of(home: Home) -> List<List<Nap>> {
+  claim result.flat_map(stretch => stretch) == track_of(home)
+  claim every stretch in result { is_unbroken(stretch) }
+
+  track = track_of(home)
   var stretches = List<List<Nap>>(), previous: Minute? = none
-  for nap in track_of(home) {
+  for done, nap in track {
+    invariant stretches.flat_map(stretch => stretch) == track[..done]
+    invariant every stretch in stretches { is_unbroken(stretch) }
+    invariant previous == stretches.last()?.last()?.minute
+
     if previous != nap.minute - 1 { stretches.push([]) }
     stretches[stretches.size - 1].push(nap)
     previous = nap.minute
@@ -94,6 +111,14 @@ spec fn is_within_10_cm(cat: Spot, beam: Spot?) -> Bool {
 spec fn keeps_up(first: Home, second: Home, minute: Minute) -> Bool {
   cat = nap_at(first, minute) else return true
   is_within_10_cm(cat, beam_at(second, minute))
+}
+
+// At the time that's picked to explain a wrong answer, a snapshot would show it to be over 10 cm
+// out.
+pub proof fn hints_are_true(home: Home, answer: Home) {
+  claim if telling_minute(home, answer) is some(minute) {
+    not (keeps_up(home, answer, minute) and keeps_up(answer, home, minute))
+  }
 }
 
 // An answer is accepted just when no snapshot of either cat could show it to be over 10 cm out.

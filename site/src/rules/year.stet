@@ -13,6 +13,11 @@ pub fn DayOfNaps.on_the_hour(self) -> List<Nap> {
 }
 
 pub fn year_of(home: Home) -> List<DayOfNaps> {
+  claim result.size == 365
+  claim every day in 0..365 {
+    result[day].day == day and result[day].stretches == stretches_of(Home { ..home, day })
+  }
+
   List.filled_by(days_in_year, day => {
     then = Home { ..home, day }
     DayOfNaps { day, season: season_of(then), stretches: stretches_of(then) }

@@ -3,10 +3,10 @@ import ../helpers { floor_color, hex, text_of }
 
 with test_tabs
 
-fn open_ending(is_motion_reduced: Bool = false) -> BrowserTab {
+fn open_ending(is_motion_reduced: Bool = false, cat: Int = 1) -> BrowserTab {
   tab = open_blank_tab()
   tab.set_reduced_motion(is_motion_reduced)
-  tab.visit("/")
+  tab.visit("/?cat={cat}")
   tab.set_frame_rate(4)
   tab.click("Give up")
   tab.click("Show me")
@@ -40,6 +40,11 @@ test "winding the year stops it, and shows that day's naps" {
   expect text_of(tab, ".parade .tag") == "14 September 7 h 37 min of naps"
   expect hex(floor_color(tab, "A year of naps", 132, 53)) == "#ee9440"
   expect floor_color(tab, "A year of naps", 50, 110).r > 240
+}
+
+test "the year of a cat in Tromsø has days with no sunbeam" {
+  tab = open_ending(is_motion_reduced: true, cat: 11)
+  expect text_of(tab, ".parade .tag") == "31 December No sunbeam today"
 }
 
 fn strip_color(tab: BrowserTab, day: F64, hour: F64) -> Text {
