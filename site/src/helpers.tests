@@ -22,6 +22,13 @@ pub fn floor_color(tab: BrowserTab, picture: Str, x: Int, y: Int) -> TestColor {
   tab.color_at(role(:img, picture), pixel.x, pixel.y)
 }
 
+pub fn click_floor(tab: BrowserTab, x: Int, y: Int) {
+  pixel = pixel_of(tab, "The snapshot", x, y)
+  tab.point_at(role(:img, "The snapshot"), pixel.x, pixel.y)
+  tab.pointer_down()
+  tab.pointer_up()
+}
+
 pub fn hex(color: TestColor) -> Text { "#{color.r.hex(2)}{color.g.hex(2)}{color.b.hex(2)}" }
 
 pub fn set_dials(tab: BrowserTab, latitude: Int, day: Int, facing: Int) {

@@ -12,6 +12,11 @@ const cat_radius = 35.0
 pub data Mark { minute: Minute, spot: Spot }
 
 pub fn marks_of(snapshots: [Snapshot]) -> List<Mark> {
+  claim result.size == snapshots.count(snapshot => snapshot.mark is not none)
+  claim every it: Mark {
+    result.has(it) == snapshots.has(Snapshot { minute: it.minute, mark: it.spot })
+  }
+
   snapshots.filter_map(snapshot => Mark { minute: snapshot.minute, spot: try snapshot.mark })
 }
 
@@ -25,13 +30,24 @@ pub fn gap(model: Home, mark: Mark) -> Int? {
   (try beam_at(model, mark.minute)).distance(mark.spot).round().to_int()
 }
 
+spec fn is_within(model: Home, marks: [Mark], centimeters: Int) -> Bool {
+  every mark in marks { gap(model, mark) is some(length) and length <= centimeters }
+}
+
 pub fn widest_gap(model: Home, marks: [Mark]) -> Int? {
+  claim (result is none) == any mark in marks { gap(model, mark) is none }
+  claim if result is some(most) {
+    is_within(model, marks, most) and (most == 0 or any mark in marks { gap(model, mark) == most })
+  }
+
   var widest = 0
   for mark in marks { widest = max(widest, try gap(model, mark)) }
   widest
 }
 
 pub fn is_snug(model: Home, marks: [Mark]) -> Bool {
+  claim result == is_within(model, marks, 3)
+
   widest_gap(model, marks) is some(widest) and widest <= snug
 }
 
@@ -54,12 +70,23 @@ pub data Candidate { home: Home, gap: Int }
 pub const chart_step = 2
 pub const widest_charted_gap = 12
 
+spec fn belongs_on_chart(candidate: Candidate, marks: [Mark]) -> Bool {
+  widest_gap(candidate.home, marks) == candidate.gap and candidate.gap <= 12
+}
+
 // The homes that come near to explaining the marks, best first. Only the half year after the June
 // solstice is searched, since each day in it stands for its twin too.
 pub fn candidates(marks: [Mark]) -> List<Candidate> {
+  claim every it in result { belongs_on_chart(it, marks) }
+  claim every index in 1..result.size { result[index - 1].gap <= result[index].gap }
+
   var found = List<Candidate>()
   for latitude in -max_latitude..=max_latitude {
+    invariant every it in found { belongs_on_chart(it, marks) }
+
     for day in june_solstice..=june_solstice + days_in_year / 2 by chart_step {
+      invariant every it in found { belongs_on_chart(it, marks) }
+
       home = turned_to_fit(latitude, day, marks) else continue
       widest = widest_gap(home, marks) else continue
       if widest <= widest_charted_gap { found.push(Candidate { home, gap: widest }) }

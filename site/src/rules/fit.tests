@@ -1,3 +1,4 @@
+import ./calendar { days_from_solstice }
 import ./case { Snapshot }
 import ./deal { deal }
 import ./room { Spot, nap_at }
@@ -12,6 +13,18 @@ test "a gap is measured at the mark's own time" {
   expect gap(bordeaux, noon) == 0 and gap(bordeaux, morning) == 50
   expect widest_gap(bordeaux, [morning, noon]) == 50
   expect widest_gap(bordeaux, [noon, Mark { ..noon, minute: -480 }]) is none
+}
+
+test "a gap is rounded to the nearest centimeter, and one of 3 cm still fits" {
+  near = Mark { ..noon, spot: Spot { x: 1, y: 103 } }
+  far = Mark { ..noon, spot: Spot { x: 2, y: 103 } }
+  expect gap(bordeaux, near) == 3 and is_snug(bordeaux, [noon, near])
+  expect gap(bordeaux, far) == 4 and not is_snug(bordeaux, [noon, far])
+}
+
+test "a click within 35 cm of the cat goes to its middle, and one that's further off stays" {
+  expect settled(Spot { x: 21, y: 128 }, noon.spot) == noon.spot
+  expect settled(Spot { x: 1, y: 135 }, noon.spot) == Spot { x: 1, y: 135 }
 }
 
 test "a snapshot that isn't marked is left out" {
@@ -40,6 +53,13 @@ test "three marks that are far apart are enough to find a cat" {
     naps = track_of(home)
     chosen = [naps[10], naps[naps.size / 2], naps[naps.size - 11]]
     marks = chosen.map(nap => Mark { minute: nap.minute, spot: nap.spot })
-    expect is_same_track(home, candidates(marks)[0].home)
+    found = candidates(marks)
+    expect is_same_track(home, found[0].home)
+
+    // The chart has every second day, so it may have the day beside the real one.
+    expect found.any(it => {
+      days_out = days_from_solstice(it.home.day) - days_from_solstice(home.day)
+      it.home.latitude == home.latitude and days_out.abs() <= 1
+    })
   }
 }

@@ -1,7 +1,7 @@
 import test_tabs { BrowserTab, css, open_tab, role }
 import ../art/chart { on_chart }
 import ../art/pen { Point }
-import ../helpers { mark_at, text_of }
+import ../helpers { ask_at, click_floor, mark_at, text_of }
 
 with test_tabs
 
@@ -48,4 +48,14 @@ test "a click on the glow sets the dials, and a click in the dark doesn't" {
 
   expect text_of(tab, ".latitude b") == "34°S" and text_of(tab, ".window b") == "7° N"
   expect tab.count(css(".gap.snug")) == 1
+}
+
+test "marks that no home could make give an empty chart, which says so" {
+  tab = open_tab("/")
+  mark_at(tab, 0)
+  ask_at(tab, 1)
+  click_floor(tab, -150, 250)
+  tab.click("Chart (+1 clue)")
+  expect tab.has_text(role(:dialog), "No home on the dials fits these marks.")
+  expect tab.is_disabled("Try the best fit") and not glows(tab, 256, 39)
 }

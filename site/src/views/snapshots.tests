@@ -1,5 +1,5 @@
-import test_tabs { BrowserTab, css, open_tab, role }
-import ../helpers { album, ask_at, floor_color, hex, mark_at, pixel_of, set_dials }
+import test_tabs { css, open_tab, role }
+import ../helpers { album, ask_at, click_floor, floor_color, hex, mark_at, set_dials }
 
 with test_tabs
 
@@ -73,13 +73,6 @@ test "snapshots outlast a reload, and two tabs add to the same case" {
 test "a link to a cat that doesn't exist opens the first one" {
   number = each("0", "1000", "tom")
   expect open_tab("/?cat={number}").is_visible("No. 1, Miso")
-}
-
-fn click_floor(tab: BrowserTab, x: Int, y: Int) {
-  pixel = pixel_of(tab, "The snapshot", x, y)
-  tab.point_at(role(:img, "The snapshot"), pixel.x, pixel.y)
-  tab.pointer_down()
-  tab.pointer_up()
 }
 
 // At 14:00 the untouched model's beam is at (-118, 54), which is 62 cm from the cat.
