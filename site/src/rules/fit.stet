@@ -85,8 +85,6 @@ pub fn candidates(marks: [Mark]) -> List<Candidate> {
     invariant every it in found { belongs_on_chart(it, marks) }
 
     for day in june_solstice..=june_solstice + days_in_year / 2 by chart_step {
-      invariant every it in found { belongs_on_chart(it, marks) }
-
       home = turned_to_fit(latitude, day, marks) else continue
       widest = widest_gap(home, marks) else continue
       if widest <= widest_charted_gap { found.push(Candidate { home, gap: widest }) }

@@ -25,14 +25,16 @@ proof fn low_sun_gives_no_nap(home: Home, minute: Minute) {
 
   sun = sun_at(home, minute)
   if beam_at(home, minute) is some(beam) {
-    prove sun.up > 0.0
     low_beam_is_long(sun.up)
     long_beam_goes_far(-sun.right, 100.0 / sun.up)
     long_beam_goes_far(sun.ahead, 100.0 / sun.up)
+
+    // A cat can be no more than 185 cm to either side, and 305 cm from the window.
     prove beam.x.abs() >= 190 or beam.y.abs() >= 310
   }
 }
 
+// The middle of the window is 100 cm above the floor.
 proof fn low_beam_is_long(up: F64) {
   require 0.0 < up <= 0.23
   claim 100.0 / up >= 430.0
@@ -105,8 +107,8 @@ proof fn such_angles_give_a_low_sun(latitude: Angle, overhead: Angle, turn: Angl
   spec ahead = east * facing.sin + north * facing.cos
   claim is_low(Sun { right, ahead, up })
 
-  prove up <= 0.23, east.abs() <= 1.01, north.abs() <= 1.5
-  prove (east * east + north * north + up * up - 1.0).abs() <= 1e-3
+  // The sun's direction is a unit vector. So if little of it is upward, most of it is level.
+  prove up <= 0.23, (east * east + north * north + up * up - 1.0).abs() <= 1e-3
   if up > 0.0 { turning_keeps_length(east, north, up, facing) }
 }
 
@@ -118,12 +120,5 @@ proof fn turning_keeps_length(east: F64, north: F64, up: F64, facing: Angle) {
   spec ahead = east * facing.sin + north * facing.cos
   claim is_low(Sun { right, ahead, up })
 
-  prove east * east + north * north >= 0.94
   prove right.abs() <= 4.0, ahead.abs() <= 4.0, right * right + ahead * ahead >= 0.9
-  one_side_is_long(right, ahead)
-}
-
-proof fn one_side_is_long(right: F64, ahead: F64) {
-  require right.abs() <= 4.0, ahead.abs() <= 4.0, right * right + ahead * ahead >= 0.9
-  claim right.abs() >= 0.45 or ahead.abs() >= 0.75
 }
