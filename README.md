@@ -21,7 +21,9 @@ The page is written in Stet, whose pages are experimental. It has been tried onl
 
 ## The rules that it keeps
 
-These are proved.
+### Proved
+
+Each proof is about the calls that return, and none says that the sun's formula is right.
 
 - **Any answer with practically the same track is accepted, and no other.** That means that at every
   minute when either room has a cat on its floor, the middle of the other's beam is within 10 cm of
@@ -29,21 +31,51 @@ These are proved.
   model in which the cat never lies down always fails.
 - **A room with under four hours of naps is never dealt.** Each comes with a time at which the cat
   is in, for its postcard, and is at its city's latitude.
-- **The cat is at the middle of the beam** whenever that's on the floor and clear of the walls, and
-  otherwise it's out. That "clear" means 15 cm is only tested.
-- **An open case is charged one clue for a new snapshot or a new wrong answer,** and nothing for a
-  repeated one, a mark or a right answer. No move changes a case that's over.
-- **The time that's picked to explain a wrong answer** is one at which the two rooms do disagree.
+- **The cat is at the middle of the beam** whenever that's on the floor and at least 15 cm from every
+  wall, and otherwise it's out.
+- **A snapshot and the model are painted with the same sun,** given the same home and minute. That
+  the page gives them the right ones, and what the paint looks like, is only tested.
+- **No cat naps before 04:00 or after 20:00,** in any home. That the clock's slider reaches those
+  times is only tested.
+- **An open case is charged one clue for a new snapshot, a new wrong answer or the first use of the
+  chart,** and nothing for a repeat, a mark, a right answer or giving up. Each move changes only its
+  own part of the case, and a mark only its own snapshot. A solved case earns three paws for up to
+  two clues, two for up to four and otherwise one, and no other case earns any.
+- **No move changes a case that's over, or another cat's case.** No case is dropped from the
+  casebook, and no cat has two. That the casebook keeps a move is proved for a snapshot, and only
+  tested for the others. The next cat, and the one that's resumed, has an open case if any cat has.
+- **The coach gives nothing away.** Two homes that show the same in the player's snapshots get the
+  same advice. While the dials are on a wrong answer that's been paid for, it may also tell one time
+  at which that answer is over 10 cm out, and whether the cat is in then. That the rest of the page
+  keeps the secret is only tested.
+- **The coach's advice is true.** It points out a missing or stray mark first, and then always has a
+  reason for a wrong answer. It says that a model fits only if the gap to every mark is 3 cm or less.
+  Measuring a gap, and the advice's wording, are only tested.
+- **The chart lists only homes with gaps of 12 cm or less,** best first. That it finds the real one
+  is only tested.
+- **A day's track has every nap and no other,** in order, and the year has the track of each day.
+- **The page gives up on a cat only after a yes** to a question. That it's the same cat that was
+  asked about is only tested. This proof assumes Stet's experimental model of a page.
 
-The proofs take the beam's position as given. These are only tested.
+### Checked as it runs
+
+- A save is read only if its numbers are in range, no cat has two cases, and no case has the same
+  snapshot twice. Otherwise the page starts afresh.
+- A dial's setting has to be in range, and an answer has to be judged against its own cat's home.
+
+### Only tested
 
 - **That the sun and the beam are in the right place.** They're compared with well-known figures,
-  and with others that were worked out separately.
-- **That the snapshots and the model have the same sun.** Both call `sun_at`, with a whole number of
-  minutes from local noon, and a test compares the patches that they paint.
-- That dealing finds a room, which is tried for all 999 cats.
-- The distances to marks, the chart, the paws, the coach's advice, the year's figures, saving, and
-  what the page draws or does with a click.
+  and with a second formula at every minute, for generated homes and for extreme ones.
+- **That both rooms show the patch where the sun puts it,** to 1.5 cm. That's tried for six homes,
+  in both hemispheres and at odd minutes of the morning and the afternoon.
+- **That every cat keeps its home,** so that links and saves go on meaning the same. All 999 are
+  dealt, and compared with a digest. That also shows that dealing finds a room.
+- That an open case's page doesn't show whether the dials are right, for one pair of cats that a
+  snapshot can't tell apart.
+- That three marks are enough for the chart to find a cat, for the first 60.
+- The year's figures, saving (with an old save, two tabs and full storage), and what the page draws
+  or does with a click.
 
 ## What it simplifies
 
@@ -64,7 +96,7 @@ It's all in site/src.
 - game.stet and dials.stet have the page's state, and views/ has its parts.
 
 Links and saved cases name a home only by its cat's number, so a change to the cities, the room or
-the dealing changes what they mean.
+the dealing can change what they mean. rules/deal.tests fails if it moves a cat.
 
 It uses Stet's look, dialogs, toasts and icons. It leaves out extra/data_table, since the snapshots
 and the cats are rows of pictures, and tooltips, since its hints have to show on a touch screen.
