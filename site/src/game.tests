@@ -30,6 +30,18 @@ test "what the first version saved still means the same" {
   expect tab.is_visible(role(:img, "2 of 3 paws")) and tab.is_visible("1 found")
 }
 
+test "a save with a repeated case or snapshot, or a number out of range, isn't used" {
+  (good, bad) = each(
+    (`"number":2`, `"number":1`),
+    (`"minute":400`, `"minute":0`),
+    (`"number":2`, `"number":1000`),
+  )
+  tab = open_blank_tab()
+  tab.store(:local, "cases", first_save.replace(good, bad))
+  tab.visit("/")
+  expect tab.is_visible("No. 1, Miso") and text_of(tab, ".clues") == "Clues used 0"
+}
+
 test "a tab that slept through another's moves can't win a case that's over, or lose the others" {
   tab = open_tab("/?cat=2")
   mark_at(tab, 180)
