@@ -1,7 +1,7 @@
 import test_tabs { BrowserTab, css, open_tab, role }
 import ../art/chart { on_chart }
 import ../art/pen { Point }
-import ../helpers { ask_at, click_floor, mark_at, text_of }
+import ../helpers { album, ask_at, click_floor, mark_at, text_of }
 
 with test_tabs
 
@@ -58,4 +58,15 @@ test "marks that no home could make give an empty chart, which says so" {
   tab.click("Chart (+1 clue)")
   expect tab.has_text(role(:dialog), "No home on the dials fits these marks.")
   expect tab.is_disabled("Try the best fit") and not glows(tab, 256, 39)
+}
+
+// Biscuit's sun is so low that a day's difference moves the cat by several centimeters.
+test "the best fit to marks that are on the cat does fit them" {
+  tab = open_tab("/?cat=3")
+  mark_at(tab, 0)
+  mark_at(tab, 195)
+  tab.click("Chart (+1 clue)")
+  tab.click("Try the best fit")
+  expect album(tab) == ["12:00 0 cm off", "15:15 0 cm off"]
+  expect text_of(tab, ".advice") == "Your model fits every mark. Is this the place?"
 }
