@@ -74,11 +74,23 @@ spec fn belongs_on_chart(candidate: Candidate, marks: [Mark]) -> Bool {
   widest_gap(candidate.home, marks) == candidate.gap and candidate.gap <= 12
 }
 
+// Whether this latitude and day are among those found, if they come within 12 cm once turned.
+spec fn is_charted(found: [Candidate], latitude: Latitude, day: Day, marks: [Mark]) -> Bool {
+  home = turned_to_fit(latitude, day, marks) else return true
+  widest = widest_gap(home, marks) else return true
+  widest > 12 or found.has(Candidate { home, gap: widest })
+}
+
 // The homes that come near to explaining the marks, best first. Only the half year after the June
 // solstice is searched, since each day in it stands for its twin too.
 pub fn candidates(marks: [Mark]) -> List<Candidate> {
   claim every it in result { belongs_on_chart(it, marks) }
   claim every index in 1..result.size { result[index - 1].gap <= result[index].gap }
+
+  // None is left out, at any latitude or on any day from 21 June to 20 December.
+  claim every latitude in -70..=70 {
+    every day in 171..=353 { is_charted(result, latitude, day, marks) }
+  }
 
   var found = List<Candidate>()
   for latitude in -max_latitude..=max_latitude {

@@ -1,6 +1,6 @@
 import ./calendar { days_from_solstice }
 import ./case { Snapshot }
-import ./deal { deal }
+import ./deal { CatNumber, deal }
 import ./room { Spot, nap_at }
 import ./sun { Home }
 import ./track { is_same_track, track_of }
@@ -62,4 +62,23 @@ test "three marks that are far apart are enough to find a cat" {
       it.home.latitude == home.latitude and days_out.abs() <= 1
     })
   }
+}
+
+type Picks = List<u16> where 1 <= it.size <= 6
+
+test "whichever naps are marked, the cat's own latitude and date are on the chart, and fit" (
+  number: CatNumber,
+  picks: Picks,
+) {
+  home = deal(number).home
+  naps = track_of(home)
+  chosen = picks.map(pick => naps[Int(pick) % naps.size])
+  marks = chosen.map(nap => Mark { minute: nap.minute, spot: nap.spot })
+  found = candidates(marks)
+  expect is_snug(found[0].home, marks)
+  expect found.any(it => is_under_same_sun(it.home, home) and is_snug(it.home, marks))
+}
+
+fn is_under_same_sun(a: Home, b: Home) -> Bool {
+  a.latitude == b.latitude and days_from_solstice(a.day) == days_from_solstice(b.day)
 }
