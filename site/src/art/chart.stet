@@ -2,7 +2,7 @@
 import browser
 import time
 import ../rules/calendar { days_in_year, twin_day }
-import ../rules/fit { Candidate, chart_step, widest_charted_gap }
+import ../rules/fit { Candidate, widest_charted_gap }
 import ../rules/sun { Home, max_latitude }
 import ../rules/words { latitude_text }
 import ./pen { Pen, Point, blueprint, chalk, faint_chalk, label, line, ring }
@@ -42,7 +42,7 @@ pub fn paint_chart(pen: Pen, candidates: [Candidate], model: Home) {
     glow = (1.0 - F64(candidate.gap) / F64(widest_charted_gap + 1)).powi(2)
     pen.fill_style = "rgb({45.0 + 210.0 * glow} {80.0 + 150.0 * glow} 120)"
     for home in with_twin(candidate.home) {
-      cell = Point(day_width * F64(chart_step), degree_height) + 1.0
+      cell = Point(day_width, degree_height) + 1.0
       corner = on_chart(home.day, home.latitude) - cell / 2.0
       pen.fill_rect(corner.x, corner.y, cell.x, cell.y)
     }

@@ -67,7 +67,6 @@ fn turned_to_fit(latitude: Latitude, day: Day, marks: [Mark]) -> Home? {
 
 pub data Candidate { home: Home, gap: Int }
 
-pub const chart_step = 2
 pub const widest_charted_gap = 12
 
 spec fn belongs_on_chart(candidate: Candidate, marks: [Mark]) -> Bool {
@@ -95,8 +94,17 @@ pub fn candidates(marks: [Mark]) -> List<Candidate> {
   var found = List<Candidate>()
   for latitude in -max_latitude..=max_latitude {
     invariant every it in found { belongs_on_chart(it, marks) }
+    invariant every done in -max_latitude..latitude {
+      every day in 171..=353 { is_charted(found, done, day, marks) }
+    }
 
-    for day in june_solstice..=june_solstice + days_in_year / 2 by chart_step {
+    for day in june_solstice..=june_solstice + days_in_year / 2 {
+      invariant every done in -max_latitude..latitude {
+        every it in 171..=353 { is_charted(found, done, it, marks) }
+      }
+
+      invariant every it in 171..day { is_charted(found, latitude, it, marks) }
+
       home = turned_to_fit(latitude, day, marks) else continue
       widest = widest_gap(home, marks) else continue
       if widest <= widest_charted_gap { found.push(Candidate { home, gap: widest }) }

@@ -55,12 +55,7 @@ test "three marks that are far apart are enough to find a cat" {
     marks = chosen.map(nap => Mark { minute: nap.minute, spot: nap.spot })
     found = candidates(marks)
     expect is_same_track(home, found[0].home)
-
-    // The chart has every second day, so it may have the day beside the real one.
-    expect found.any(it => {
-      days_out = days_from_solstice(it.home.day) - days_from_solstice(home.day)
-      it.home.latitude == home.latitude and days_out.abs() <= 1
-    })
+    expect found.any(it => is_under_same_sun(it.home, home))
   }
 }
 
