@@ -80,3 +80,14 @@ test "a player with 998 cases behind them resumes the last, and can play it" {
   expect tab.is_visible("No. 999, Ptolemy") and album(tab) == ["11:00 unmarked"]
   expect saved_in(tab).cases.size == 999
 }
+
+test "a case that was left for a friend's link is resumed once the friend's cat is done" {
+  tab = open_tab("/")
+  tab.set_frame_rate(2)
+  ask_at(tab, 0)
+  tab.visit("/?cat=42")
+  tab.click("Give up")
+  tab.click("Show me")
+  tab.visit("/")
+  expect text_of(tab, "header .muted") == "No. 1, Miso" and album(tab) == ["12:00 unmarked"]
+}
