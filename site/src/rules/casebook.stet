@@ -77,6 +77,11 @@ pub fn Casebook.cat_after(self, number: CatNumber) -> CatNumber {
 pub fn Casebook.cat_to_resume(self) -> CatNumber {
   claim @case_for(result).is_open() or every cat: CatNumber { not @case_for(cat).is_open() }
 
+  // No new cat is offered while a case that the player has begun is still open.
+  claim if any case in @cases { case.is_open() } {
+    any case in @cases { case.number == result and case.is_open() }
+  }
+
   latest = @cases.last() else return 1
   if latest.is_open() { latest.number } else { @cat_after(latest.number) }
 }
