@@ -82,8 +82,9 @@ pub fn Casebook.cat_to_resume(self) -> CatNumber {
     any case in @cases { case.number == result and case.is_open() }
   }
 
+  if @cases.last_where(it => it.is_open()) is some(unfinished) { return unfinished.number }
   latest = @cases.last() else return 1
-  if latest.is_open() { latest.number } else { @cat_after(latest.number) }
+  @cat_after(latest.number)
 }
 
 test "a player resumes an open case, and skips those that are over" {
