@@ -91,3 +91,11 @@ test "a case that was left for a friend's link is resumed once the friend's cat 
   tab.visit("/")
   expect text_of(tab, "header .muted") == "No. 1, Miso" and album(tab) == ["12:00 unmarked"]
 }
+
+test "a reload stays on the player's cat, though another tab has begun a later one" {
+  tab = open_tab("/")
+  ask_at(tab, 0)
+  ask_at(open_tab("/?cat=42"), -120)
+  tab.reload()
+  expect text_of(tab, "header .muted") == "No. 1, Miso" and album(tab) == ["12:00 unmarked"]
+}
