@@ -99,3 +99,19 @@ test "a reload stays on the player's cat, though another tab has begun a later o
   tab.reload()
   expect text_of(tab, "header .muted") == "No. 1, Miso" and album(tab) == ["12:00 unmarked"]
 }
+
+test "however a cat was reached, a reload and Back return to it, whatever has been saved since" {
+  set_time_limit(120s)
+  address = each("/", "/?cat=tom", "/?cat=1")
+  tab = open_tab(address)
+  tab.set_frame_rate(2)
+  tab.store(:local, "cases", first_save)
+  tab.reload()
+  expect text_of(tab, "header .muted") == "No. 1, Miso"
+
+  tab.click("Next cat")
+  tab.reload()
+  expect text_of(tab, "header .muted") == "No. 3, Biscuit"
+  tab.back()
+  expect text_of(tab, "header .muted") == "No. 1, Miso"
+}
