@@ -37,6 +37,13 @@ pub live cat_in_snapshot = if @snapshot is some(it) {
 // One clock lights the model room and times the next snapshot.
 pub live minute = @picked_minute else @snapshot?.minute else @puzzle.tip
 
+// The cat to resume changes as cases are saved, so a reload or Back needs the address to name it.
+task name_cat_in_address {
+  run while linked_cat() is none
+
+  router.replace("?cat={@number}")
+}
+
 task forget_picks {
   restart on @number
 
