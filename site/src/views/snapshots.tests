@@ -1,5 +1,5 @@
 import test_tabs { css, open_tab, role }
-import ../helpers { album, ask_at, click_floor, floor_color, hex, mark_at, set_dials }
+import ../helpers { album, ask_at, click_floor, floor_color, hex, mark_at, set_dials, text_of }
 
 with test_tabs
 
@@ -111,4 +111,13 @@ test "there's no marking a wall, or a snapshot that has no cat" {
   ask_at(tab, -450)
   click_floor(tab, 0, 100)
   expect album(tab) == ["14:00 unmarked", "04:30 no cat"]
+}
+
+// The floor is foreshortened, so the top of the cat's back hides a spot that's 36 cm behind it.
+test "a click on the top of a black cat's back marks the cat" {
+  tab = open_tab("/?cat=7")
+  ask_at(tab, -100)
+  expect floor_color(tab, "The snapshot", -2, 12).r < 80
+  click_floor(tab, -2, 12)
+  expect text_of(tab, ".advice").starts_with("Many homes fit one mark")
 }
