@@ -1,5 +1,10 @@
-import test_tabs { css, open_tab, role }
-import ../helpers { album, ask_at, click_floor, floor_color, hex, mark_at, set_dials, text_of }
+import test_tabs { BrowserTab, css, open_tab, role }
+import ../art/pen { Point }
+import ../helpers {
+  album, ask_at, click_floor, floor_color, hex, mark_at, pixel_of, set_dials, text_of,
+}
+import ../rules/deal { deal }
+import ../rules/room { nap_at }
 
 with test_tabs
 
@@ -120,4 +125,35 @@ test "a click on the top of a black cat's back marks the cat" {
   expect floor_color(tab, "The snapshot", -2, 12).r < 80
   click_floor(tab, -2, 12)
   expect text_of(tab, ".advice").starts_with("Many homes fit one mark")
+}
+
+// The furthest pixel of a black cat from its middle, in one direction.
+fn edge_of_cat(tab: BrowserTab, middle: Point, degrees: Int) -> Point {
+  for distance in reverse 0..64 {
+    pixel = middle.toward(F64(degrees), F64(distance))
+    if tab.color_at(role(:img, "The snapshot"), pixel.x, pixel.y).r < 70 { return pixel }
+  }
+
+  panic("there's no cat")
+}
+
+test "wherever the cat lies, a click anywhere round its edge marks its middle" {
+  set_time_limit(120s)
+
+  // It's beside the window, far from it, and then with its tail stretched out each way.
+  minute = each(-30, -268, -60, -210)
+  home = deal(7).home
+  cat = nap_at(home, minute) else panic("the cat is out")
+  tab = open_tab("/?cat=7")
+  set_dials(tab, home.latitude, home.day, home.facing)
+  ask_at(tab, minute)
+
+  middle = pixel_of(tab, "The snapshot", cat.x, cat.y)
+  for pixel in List.filled_by(24, step => edge_of_cat(tab, middle, step * 15)) {
+    click_floor(tab, -150, 150)
+    tab.point_at(role(:img, "The snapshot"), pixel.x, pixel.y)
+    tab.pointer_down()
+    tab.pointer_up()
+    expect text_of(tab, ".gap") == "0 cm off"
+  }
 }
