@@ -7,7 +7,8 @@ import ./sun { Home, Latitude, max_latitude }
 // A model whose cat is within this many centimeters of a mark is said to be on it.
 const snug = 3
 
-const cat_radius = 35.0
+// A snapshot shows the floor at a slant, so the cat hides more of it than it lies on.
+const cat_radius = 45.0
 
 pub data Mark { minute: Minute, spot: Spot }
 

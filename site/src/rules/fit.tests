@@ -22,9 +22,9 @@ test "a gap is rounded to the nearest centimeter, and one of 3 cm still fits" {
   expect gap(bordeaux, far) == 4 and not is_snug(bordeaux, [noon, far])
 }
 
-test "a click within 35 cm of the cat goes to its middle, and one that's further off stays" {
-  expect settled(Spot { x: 21, y: 128 }, noon.spot) == noon.spot
-  expect settled(Spot { x: 1, y: 135 }, noon.spot) == Spot { x: 1, y: 135 }
+test "a click within 45 cm of the cat goes to its middle, and one that's further off stays" {
+  expect settled(Spot { x: 27, y: 136 }, noon.spot) == noon.spot
+  expect settled(Spot { x: 1, y: 145 }, noon.spot) == Spot { x: 1, y: 145 }
 }
 
 test "a snapshot that isn't marked is left out" {
