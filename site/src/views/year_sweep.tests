@@ -47,6 +47,14 @@ test "the year of a cat in Tromsø has days with no sunbeam" {
   expect text_of(tab, ".parade .tag") == "31 December No sunbeam today"
 }
 
+// The light from the window's lower panes is on the floor, and that from its middle is on the wall.
+test "a day with a sunbeam that's too long to nap in isn't said to have no sunbeam" {
+  tab = open_ending(is_motion_reduced: true, cat: 11)
+  tab.type("Day of the year", "66")
+  expect floor_color(tab, "A year of naps", -50, 260).r > 240
+  expect text_of(tab, ".parade .tag") == "8 March No naps today"
+}
+
 fn strip_color(tab: BrowserTab, day: F64, hour: F64) -> Text {
   strip = role(:img, "The hours of each day's naps")
   box = tab.bounding_box(strip)
