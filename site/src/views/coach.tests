@@ -1,5 +1,5 @@
 import test_tabs { css, open_tab, role }
-import ../helpers { album, ask_at, find_miso, mark_at, set_dials, text_of }
+import ../helpers { album, ask_at, find_miso, floor_color, mark_at, set_dials, text_of }
 
 with test_tabs
 
@@ -29,6 +29,19 @@ test "a snapshot with no cat still costs a clue" {
   ask_at(tab, 400)
   expect text_of(tab, ".advice").ends_with("The postcard promised a nap at 12:00.")
   expect text_of(tab, ".clues") == "Clues used 1"
+}
+
+test "the reason that's given for an empty snapshot is true whether or not its floor is sunlit" {
+  (number, minute, x, y, is_lit) = each(
+    (1, 250, -150, 55, true),  // The middle of the beam is on a side wall.
+    (3, 215, -5, 220, true),   // It's on the back wall.
+    (7, -25, -30, 10, true),   // It's too near the window.
+    (1, 480, 0, 100, false),   // The sun has set.
+  )
+  tab = open_tab("/?cat={number}")
+  ask_at(tab, minute)
+  expect (floor_color(tab, "The snapshot", x, y).r > 240) == is_lit
+  expect text_of(tab, ".advice").starts_with("The cat needs room in the very middle of a sunbeam.")
 }
 
 test "a wrong answer costs one clue, and can't be given again" {
