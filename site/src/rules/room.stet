@@ -68,7 +68,7 @@ spec fn is_15_cm_from_every_wall(spot: Spot) -> Bool {
   spot.x + 200 >= 15 and 200 - spot.x >= 15 and spot.y >= 15 and 320 - spot.y >= 15
 }
 
-// Where the cat is asleep. It's none when there's no sunbeam to lie in, and the cat is out.
+// Where the cat is asleep. It's none when there's no room in the middle of a beam, so it's out.
 pub fn nap_at(home: Home, minute: Minute) -> Spot? {
   claim result is none or result == beam_at(home, minute)
   claim (result is not none) == (beam_at(home, minute) is some(beam) and beam.is_inside(elbow_room))

@@ -26,7 +26,7 @@ pub fn year_of(home: Home) -> List<DayOfNaps> {
 
 pub fn total_hours(year: [DayOfNaps]) -> Int { (year.sum(day => day.minutes()) + 30) / 60 }
 
-test "an Arctic cat has no sunbeam in winter" {
+test "an Arctic cat has no naps in winter" {
   year = year_of(Home { latitude: 70, day: 89, facing: 180 })
   expect year.all(day => day.season != :winter or day.minutes() == 0)
   expect year[171].on_the_hour().map(nap => nap.minute / 60) == [-4, -3, -2, -1, 0, 1, 2, 3, 4]

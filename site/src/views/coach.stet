@@ -63,7 +63,7 @@ fn wording(advice: Advice) -> Text {
   match advice {
     :ask_first =>
       "Pick a time of day and ask for a snapshot. Each is a clue, so use as few as you can."
-    :try_another_time => "No sunbeam to lie in, so no cat. The postcard promised a nap at {clock_text(game.puzzle.tip)}."
+    :try_another_time => "The cat needs room in the very middle of a sunbeam. The postcard promised a nap at {clock_text(game.puzzle.tip)}."
     :mark_cat(minute) =>
       "Click on {game.name} in the {clock_text(minute)} snapshot, to mark the place."
     :move_mark(minute) =>

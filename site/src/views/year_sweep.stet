@@ -45,7 +45,7 @@ pub view YearSweep() {
     <p class="tag">
       <b>{date_text(@today)}</b>
       if @minutes == 0 {
-        " No sunbeam today"
+        " No naps today"
       } else {
         " {@minutes / 60} h {@minutes % 60} min of naps"
       }

@@ -42,9 +42,9 @@ test "winding the year stops it, and shows that day's naps" {
   expect floor_color(tab, "A year of naps", 50, 110).r > 240
 }
 
-test "the year of a cat in Tromsø has days with no sunbeam" {
+test "the year of a cat in Tromsø has days with no naps" {
   tab = open_ending(is_motion_reduced: true, cat: 11)
-  expect text_of(tab, ".parade .tag") == "31 December No sunbeam today"
+  expect text_of(tab, ".parade .tag") == "31 December No naps today"
 }
 
 // The light from the window's lower panes is on the floor, and that from its middle is on the wall.
