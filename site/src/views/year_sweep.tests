@@ -1,4 +1,4 @@
-import test_tabs { BrowserTab, open_blank_tab, role, wait }
+import test_tabs { BrowserTab, css, open_blank_tab, role, wait }
 import ../helpers { floor_color, hex, text_of }
 
 with test_tabs
@@ -67,4 +67,18 @@ test "with reduced motion, the whole year is shown at once" {
   expect text_of(tab, ".parade b") == "31 December" and tab.is_visible("Play")
   expect [9.2, 10.5, 15.2, 16.5].map(hour => strip_color(tab, 171.0, hour))
     == ["#17365d", "#ffe066", "#ffe066", "#17365d"]
+}
+
+fn click_strip(tab: BrowserTab, day: Int) {
+  (strip, slider) = (tab.bounding_box(css(".strip canvas")), tab.bounding_box("Day of the year"))
+  x = strip.x + strip.width * (F64(day) + 0.5) / 365.0
+  tab.point_at("Day of the year", x - slider.x, 10.0)
+  tab.pointer_down()
+  tab.pointer_up()
+}
+
+test "a click on the strip's label for January goes to the middle of January" {
+  tab = open_ending(is_motion_reduced: true)
+  click_strip(tab, 14)
+  expect text_of(tab, ".parade b") is "14 January" | "15 January" | "16 January"
 }
