@@ -82,3 +82,14 @@ test "a click on the strip's label for January goes to the middle of January" {
   click_strip(tab, 14)
   expect text_of(tab, ".parade b") is "14 January" | "15 January" | "16 January"
 }
+
+// A day is about a pixel wide, so a click can't be asked to come closer than the day beside it.
+test "all along the strip, and on a phone too, a click goes to the day that's drawn under it" {
+  set_time_limit(120s)
+  tab = open_ending(is_motion_reduced: true)
+  tab.resize(each(1280, 390), 800)
+  for day in 2..365 by 40 {
+    click_strip(tab, day)
+    expect tab.value("Day of the year").to_int() is some(shown) and (shown - day).abs() <= 1
+  }
+}
