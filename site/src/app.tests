@@ -99,6 +99,14 @@ test "a phone shows the model, its dials and the coach together, with nothing cu
     < 680
 }
 
+test "in a short window, tabbing to a dial brings it out from under the coach" {
+  tab = open_tab("/")
+  tab.resize(1366, 600)
+  tab.press_in("Ask for a snapshot", "tab")
+  expect tab.is_focused("A degree south")
+  expect not tab.bounding_box("A degree south").overlaps(tab.bounding_box(css(".coach")))
+}
+
 test "random clicks and reloads break nothing" {
   set_time_limit(120s)
   tab = open_tab("/")
