@@ -107,6 +107,24 @@ test "in a short window, tabbing to a dial brings it out from under the coach" {
   expect not tab.bounding_box("A degree south").overlaps(tab.bounding_box(css(".coach")))
 }
 
+test "whatever the window's size, the coach covers no control that Tab reaches" {
+  set_time_limit(120s)
+  (width, height) = each((1366, 600), (1000, 420), (700, 500), (360, 680))
+  tab = open_tab("/")
+  tab.resize(width, height)
+  ask_at(tab, 400)
+  tab.focus("0 found")
+  tab.press("tab")
+
+  // The clock has three controls, the album has one, and each dial has three.
+  for _ in 0..13 {
+    expect not tab.bounding_box(css("main :focus")).overlaps(tab.bounding_box(css(".coach")))
+    tab.press("tab")
+  }
+
+  expect tab.is_focused("Give up")
+}
+
 test "random clicks and reloads break nothing" {
   set_time_limit(120s)
   tab = open_tab("/")
