@@ -34,6 +34,9 @@ h1 { color: var(--gold); font-size: 1.7rem; font-style: italic }
 main { display: grid; grid-template-columns: repeat(2, minmax(0, 1fr)); align-content: start; gap: 1.25rem }
 .pane { display: flex; flex-direction: column; gap: 0.75rem }
 
+/* The coach sticks to the foot of the window, so a control that gets the focus has to clear it. */
+main :is(button, input) { scroll-margin-bottom: 9rem }
+
 /* A stage is a picture of a room, with a tag in its corner. */
 .stage {
   position: relative;
