@@ -10,7 +10,8 @@ room's latitude, the date, and which way the window faces.
 
 Each snapshot and each wrong answer is a clue, and so is the chart, which shows the homes that fit
 your marks. Two clues or fewer earn three paws. There are 999 cats in 59 cities, and a link such as
-`?cat=42` gives everyone the same one. Progress is saved in the browser.
+`?cat=42` gives everyone the same one. Progress is saved in the browser. Without such a link, the
+page opens the latest case that's unfinished, or else the next cat, and puts it in the address.
 
 The page is written in Stet, whose pages are experimental. It has been tried only in Chromium.
 
@@ -18,6 +19,26 @@ The page is written in Stet, whose pages are experimental. It has been tried onl
     stet test           # runs the tests, some of them in Chromium
     stet prove          # proves the claims
     stet release        # writes the site to site/dist
+
+## Open questions for the owner
+
+1. **Should an answer in the wrong hemisphere win?** Only the track is judged, as the spec asks. For
+   cat 98, at 17°N on 1 June, 19°S on 6 December facing 307° wins. At least 225 cats accept an answer
+   that's 10° or more out, and 97 one across the equator. The page could accept less, or deal longer
+   tracks, which would move cats that links and saves rely on.
+2. **Should the length of the naps count?** Beams are compared, and not cats. So for cat 871, 0° on
+   11 September facing 354° wins with 113 minutes of naps, where the real cat has 244.
+3. **Should the cat lie in a patch that a wall cuts off?** It's out whenever the window's middle
+   lands within 15 cm of a wall or on it, even with a square meter of sunlight on the floor. It could
+   lie in the middle of what's left, which would change every track.
+4. **Should a snapshot with no cat count against a model?** The coach and the chart go by marks
+   alone, so they can suggest an answer that such a snapshot rules out. The chart's best fit can also
+   be an answer that's been refused. Both could leave those out.
+5. **Should the twin date of a wrong answer be free?** It has exactly the same track, but counts as
+   a new answer and costs another clue.
+6. **Should the player be told of a save that can't be read?** One bad case makes the page start
+   afresh without a word, though the old text is kept in the browser under `cases.unread`. The page
+   doesn't write such a save itself. It could show a notice, or keep the cases that are sound.
 
 ## The rules that it keeps
 
@@ -44,6 +65,7 @@ Each proof is about the calls that return, and none says that the sun's formula 
 - **No move changes a case that's over, or another cat's case.** No case is dropped from the
   casebook, and no cat has two. That the casebook keeps a move is proved for a snapshot, and only
   tested for the others. The next cat, and the one that's resumed, has an open case if any cat has.
+  A case that's been begun and not finished is resumed before any new cat.
 - **The coach gives nothing away.** Two homes that show the same in the player's snapshots get the
   same advice. While the dials are on a wrong answer that's been paid for, it may also tell one time
   at which that answer is over 10 cm out, and whether the cat is in then. That the rest of the page
@@ -51,8 +73,9 @@ Each proof is about the calls that return, and none says that the sun's formula 
 - **The coach's advice is true.** It points out a missing or stray mark first, and then always has a
   reason for a wrong answer. It says that a model fits only if the gap to every mark is 3 cm or less.
   Measuring a gap, and the advice's wording, are only tested.
-- **The chart lists only homes with gaps of 12 cm or less,** best first. That it finds the real one
-  is only tested.
+- **The chart lists every latitude and date whose gaps are 12 cm or less, and no others,** best
+  first. That's with the window turned as the chart picks, and with one date for each pair of twins.
+  That it turns the window well, and so finds the real home, is only tested.
 - **A day's track has every nap and no other,** in order, and the year has the track of each day.
 - **The page gives up on a cat only after a yes** to a question. That it's the same cat that was
   asked about is only tested. This proof assumes Stet's experimental model of a page.
@@ -73,7 +96,10 @@ Each proof is about the calls that return, and none says that the sun's formula 
   dealt, and compared with a digest. That also shows that dealing finds a room.
 - That an open case's page doesn't show whether the dials are right, for one pair of cats that a
   snapshot can't tell apart.
-- That three marks are enough for the chart to find a cat, for the first 60.
+- That the chart has the real latitude and date, for generated cats and marks. That its best fit is
+  a right answer is tried for the first 60 cats, with three marks that span the day's naps. With
+  fewer marks, or closer ones, it can be wrong.
+- That a click anywhere on the cat marks it, and that a reload or Back stays with the same cat.
 - The year's figures, saving (with an old save, two tabs and full storage), and what the page draws
   or does with a click.
 
@@ -84,7 +110,7 @@ clouds or leap days, and the window's wall has no thickness. The "middle of the 
 the middle of the window lands, even if a wall cuts off part of the patch.
 
 A sunbeam says nothing about longitude, so the city is only for show. Latitude and date can partly
-make up for each other, so an accepted answer may be several degrees from the truth. Seasons have
+make up for each other, so an accepted answer may be far from the truth, even by 36°. Seasons have
 their temperate names, even in the tropics.
 
 ## The code
