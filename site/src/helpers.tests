@@ -50,3 +50,16 @@ pub fn find_miso(tab: BrowserTab) {
   set_dials(tab, 39, 256, 187)
   tab.click("This is the place")
 }
+
+// Cat 7, Olive, lives at 9°N on 13 September. This marks her twice, and gives the chart's best fit,
+// which is 7°N on 17 September, facing 99°.
+pub fn miss_olive(tab: BrowserTab) {
+  mark_at(tab, -120)
+  mark_at(tab, -60)
+  tab.click("Chart (+1 clue)")
+  tab.click("Try the best fit")
+  expect text_of(tab, ".dial b") == "7°N | 17 September | 99° E"
+  tab.click("This is the place")
+  expect text_of(tab, ".advice").starts_with("Nobody home!")
+  expect text_of(tab, ".clues") == "Clues used 4"
+}

@@ -1,5 +1,5 @@
 import test_tabs { css, open_tab, role }
-import ../helpers { album, ask_at, find_miso, floor_color, mark_at, set_dials, text_of }
+import ../helpers { album, ask_at, find_miso, floor_color, mark_at, miss_olive, set_dials, text_of }
 
 with test_tabs
 
@@ -53,6 +53,21 @@ test "a wrong answer costs one clue, and can't be given again" {
   expect tab.is_enabled("This is the place")
   tab.click("Turn right")
   expect tab.is_disabled("This is the place") and text_of(tab, ".clues") == "Clues used 2"
+}
+
+test "the twin date of a wrong answer is refused for the same reason, and for free" {
+  tab = open_tab("/?cat=7")
+  miss_olive(tab)
+  reason = "Nobody home! Your model fits the marks, but it's wrong at 07:11."
+  expect text_of(tab, ".advice") == reason
+  set_dials(tab, 7, 83, 99)
+  expect text_of(tab, ".dial b") == "7°N | 25 March | 99° E" and text_of(tab, ".advice") == reason
+  expect tab.is_disabled("This is the place") and text_of(tab, ".clues") == "Clues used 4"
+
+  tab.type("Window direction", "98")
+  tab.click("This is the place")
+  expect text_of(tab, ".advice").starts_with("Nobody home!")
+  expect text_of(tab, ".clues") == "Clues used 5"
 }
 
 // At 13°N in December the noon sun is as high as Miso's, but the track bends into the room.
