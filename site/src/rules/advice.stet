@@ -1,6 +1,6 @@
 // What the player should do next.
 import ./calendar { Minute }
-import ./case { Case, Snapshot }
+import ./case { Case, Snapshot, is_same_answer }
 import ./fit { is_snug, marks_of }
 import ./room { nap_at }
 import ./sun { Home }
@@ -90,4 +90,10 @@ pub proof fn advice_keeps_the_secret(home: Home, other: Home, case: Case, model:
   require every it in case.snapshots { nap_at(home, it.minute) == nap_at(other, it.minute) }
   require not case.wrong_answers.has(model) or is_refused_alike(home, other, model)
   claim advise(home, case, model) == advise(other, case, model)
+}
+
+// The coach never treats a date and its twin differently, even in the reason for a wrong answer.
+pub proof fn twins_get_the_same_advice(home: Home, case: Case, model: Home, twin: Home) {
+  require is_same_answer(model, twin)
+  claim advise(home, case, model) == advise(home, case, twin)
 }

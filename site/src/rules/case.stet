@@ -1,6 +1,6 @@
 // A case is all that the player has done to find one cat.
 import json { Json }
-import ./calendar { Minute }
+import ./calendar { Minute, days_from_solstice }
 import ./deal { CatNumber, Puzzle }
 import ./room { Spot }
 import ./sun { Home }
@@ -31,8 +31,24 @@ pub type Case {
       and @clues() >= old @clues()
       and @number == old @number
   }
+  // Nobody pays again for a wrong answer or its twin. This is about moves and not about the list,
+  // since an old save may have paid for both.
+  claim every method {
+    every later in old @wrong_answers.size..@wrong_answers.size {
+      every earlier in 0..later {
+        not is_same_answer(@wrong_answers[earlier], @wrong_answers[later])
+      }
+    }
+  }
 
 pub Case is Json
+
+// Whether two answers differ at most in which side of the solstice they're on.
+pub spec fn is_same_answer(a: Home, b: Home) -> Bool {
+  a.latitude == b.latitude
+    and a.facing == b.facing
+    and days_from_solstice(a.day) == days_from_solstice(b.day)
+}
 
 pub fn Case.new(number: CatNumber) -> Case {
   claim result.number == number and result.status == :open and result.clues() == 0
