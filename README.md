@@ -34,9 +34,7 @@ The page is written in Stet, whose pages are experimental. It has been tried onl
 4. **Should a snapshot with no cat count against a model?** The coach and the chart go by marks
    alone, so they can suggest an answer that such a snapshot rules out. The chart's best fit can also
    be an answer that's been refused. Both could leave those out.
-5. **Should the twin date of a wrong answer be free?** It has exactly the same track, but counts as
-   a new answer and costs another clue.
-6. **Should the player be told of a save that can't be read?** One bad case makes the page start
+5. **Should the player be told of a save that can't be read?** One bad case makes the page start
    afresh without a word, though the old text is kept in the browser under `cases.unread`. The page
    doesn't write such a save itself. It could show a notice, or keep the cases that are sound.
 
@@ -62,14 +60,17 @@ Each proof is about the calls that return, and none says that the sun's formula 
   chart,** and nothing for a repeat, a mark, a right answer or giving up. Each move changes only its
   own part of the case, and a mark only its own snapshot. A solved case earns three paws for up to
   two clues, two for up to four and otherwise one, and no other case earns any.
+- **Nobody pays again for a wrong answer or its twin,** which has the same latitude and direction
+  on the twin date. The coach says the same of both. That the button is disabled, and that an old
+  save which paid for both keeps its count, are only tested.
 - **No move changes a case that's over, or another cat's case.** No case is dropped from the
   casebook, and no cat has two. That the casebook keeps a move is proved for a snapshot, and only
   tested for the others. The next cat, and the one that's resumed, has an open case if any cat has.
   A case that's been begun and not finished is resumed before any new cat.
 - **The coach gives nothing away.** Two homes that show the same in the player's snapshots get the
-  same advice. While the dials are on a wrong answer that's been paid for, it may also tell one time
-  at which that answer is over 10 cm out, and whether the cat is in then. That the rest of the page
-  keeps the secret is only tested.
+  same advice. While the dials are on a wrong answer that's been paid for, or its twin, it may also
+  tell one time at which that answer is over 10 cm out, and whether the cat is in then. That the
+  rest of the page keeps the secret is only tested.
 - **The coach's advice is true.** It points out a missing or stray mark first, and then always has a
   reason for a wrong answer. It says that a model fits only if the gap to every mark is 3 cm or less.
   Measuring a gap, and the advice's wording, are only tested.

@@ -14,6 +14,12 @@ const first_save = `{"cases":[`
   + `{"number":3,"snapshots":[{"minute":120,"mark":{"x":67,"y":218}}],`
   + `"wrong_answers":[],"has_used_chart":false,"status":"open"}]}`
 
+// This is from when a wrong answer's twin date cost another clue.
+const save_with_twins = `{"cases":[{"number":7,`
+  + `"snapshots":[{"minute":-120,"mark":{"x":0,"y":59}},{"minute":-60,"mark":{"x":-6,"y":28}}],`
+  + `"wrong_answers":[{"latitude":7,"day":259,"facing":99},{"latitude":7,"day":83,"facing":99}],`
+  + `"has_used_chart":true,"status":"open"}]}`
+
 fn saved_in(tab: BrowserTab) -> Casebook {
   json.decode<Casebook>(tab.stored(:local, "cases") else panic("nothing was saved"))
 }
@@ -28,6 +34,17 @@ test "what the first version saved still means the same" {
   tab.visit("/?cat=1")
   expect text_of(tab, ".advice") == "You found Miso with 4 clues!"
   expect tab.is_visible(role(:img, "2 of 3 paws")) and tab.is_visible("1 found")
+}
+
+test "a save that paid for a wrong answer and for its twin keeps its clues and its paws" {
+  tab = open_blank_tab()
+  tab.store(:local, "cases", save_with_twins)
+  tab.visit("/")
+  expect tab.is_visible("No. 7, Olive") and text_of(tab, ".clues") == "Clues used 5"
+  set_dials(tab, 9, 255, 100)
+  tab.click("This is the place")
+  expect text_of(tab, ".advice") == "You found Olive with 5 clues!"
+  expect tab.is_visible(role(:img, "1 of 3 paws"))
 }
 
 test "a save with a repeated case or snapshot, or a number out of range, isn't used" {

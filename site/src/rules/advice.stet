@@ -1,10 +1,10 @@
 // What the player should do next.
 import ./calendar { Minute }
-import ./case { Case, Snapshot, is_same_answer }
+import ./case { Case, Snapshot }
 import ./fit { is_snug, marks_of }
 import ./room { nap_at }
 import ./sun { Home }
-import ./track { agree_at, is_same_track, telling_minute }
+import ./track { agree_at, is_same_answer, is_same_track, telling_minute, twins_are_refused_alike }
 
 pub type Advice =
   | ask_first
@@ -33,13 +33,13 @@ spec fn is_always_out(home: Home, case: Case) -> Bool {
 
 // This tells no more of the real home than the player has paid for, by snapshots or wrong answers.
 pub fn advise(home: Home, case: Case, model: Home) -> Advice {
-  claim if result is :refused_at(_) | :refused_for_nap(_) { case.wrong_answers.has(model) }
+  claim if result is :refused_at(_) | :refused_for_nap(_) { case.has_refused(model) }
 
   // A missing or stray mark is pointed out first. After that, a wrong answer always gets a reason.
   spec unmarked = case.snapshots.last_where(it => needs_marking(home, it))
   claim if unmarked is some(it) { result == reminder_for(it) }
   claim (result is :refused_for_marks | :refused_for_nap(_) | :refused_at(_))
-    == (unmarked is none and case.wrong_answers.has(model) and not is_same_track(home, model))
+    == (unmarked is none and case.has_refused(model) and not is_same_track(home, model))
 
   // Whatever the coach says is true.
   spec mark_count = marks_of(case.snapshots).size
@@ -66,7 +66,7 @@ pub fn advise(home: Home, case: Case, model: Home) -> Advice {
   }
 
   marks = marks_of(case.snapshots)
-  if case.wrong_answers.has(model) and telling_minute(home, model) is some(minute) {
+  if case.has_refused(model) and telling_minute(home, model) is some(minute) {
     if not is_snug(model, marks) { return :refused_for_marks }
     return if nap_at(home, minute) is none { :refused_for_nap(minute) } else { :refused_at(minute) }
   }
@@ -88,12 +88,22 @@ spec fn is_refused_alike(home: Home, other: Home, answer: Home) -> Bool {
 // The coach gives nothing away: two homes that the clues can't tell apart get the same advice.
 pub proof fn advice_keeps_the_secret(home: Home, other: Home, case: Case, model: Home) {
   require every it in case.snapshots { nap_at(home, it.minute) == nap_at(other, it.minute) }
-  require not case.wrong_answers.has(model) or is_refused_alike(home, other, model)
+  require every paid in case.wrong_answers {
+    if is_same_answer(paid, model) { is_refused_alike(home, other, paid) }
+  }
+
   claim advise(home, case, model) == advise(other, case, model)
+
+  if case.wrong_answers.first_where(it => is_same_answer(it, model)) is some(paid) {
+    twins_are_refused_alike(home, paid, model)
+    twins_are_refused_alike(other, paid, model)
+  }
 }
 
 // The coach never treats a date and its twin differently, even in the reason for a wrong answer.
 pub proof fn twins_get_the_same_advice(home: Home, case: Case, model: Home, twin: Home) {
   require is_same_answer(model, twin)
   claim advise(home, case, model) == advise(home, case, twin)
+
+  twins_are_refused_alike(home, model, twin)
 }

@@ -1,10 +1,10 @@
 // A case is all that the player has done to find one cat.
 import json { Json }
-import ./calendar { Minute, days_from_solstice }
+import ./calendar { Minute, twin_day }
 import ./deal { CatNumber, Puzzle }
 import ./room { Spot }
 import ./sun { Home }
-import ./track { is_same_track }
+import ./track { is_same_answer, is_same_track }
 
 // A snapshot keeps only its time. What it shows comes from `nap_at`, as the model room does.
 pub data Snapshot is Json { key minute: Minute, mark: Spot? = none }
@@ -43,13 +43,6 @@ pub type Case {
 
 pub Case is Json
 
-// Whether two answers differ at most in which side of the solstice they're on.
-pub spec fn is_same_answer(a: Home, b: Home) -> Bool {
-  a.latitude == b.latitude
-    and a.facing == b.facing
-    and days_from_solstice(a.day) == days_from_solstice(b.day)
-}
-
 pub fn Case.new(number: CatNumber) -> Case {
   claim result.number == number and result.status == :open and result.clues() == 0
 
@@ -66,6 +59,13 @@ pub fn Case.has_snapshot(self, minute: Minute) -> Bool {
   claim result == any snapshot in @snapshots { snapshot.minute == minute }
 
   @snapshots.any(snapshot => snapshot.minute == minute)
+}
+
+// A wrong answer's twin date has exactly the same track, so it's been refused too.
+pub fn Case.has_refused(self, answer: Home) -> Bool {
+  claim result == any paid in @wrong_answers { is_same_answer(paid, answer) }
+
+  @wrong_answers.has(answer) or @wrong_answers.has(Home { ..answer, day: twin_day(answer.day) })
 }
 
 // This is the score, and fewer is better.
@@ -127,9 +127,8 @@ pub fn Case.answer(edit self, puzzle: Puzzle, answer: Home) {
     @status == if is_same_track(puzzle.home, answer) { Status.solved(answer) } else { Status.open }
   }
 
-  claim if @is_open() { @wrong_answers.has(answer) }
-  claim @clues()
-    == old @clues() + (if @is_open() and not old @wrong_answers.has(answer) { 1 } else { 0 })
+  claim if @is_open() { @has_refused(answer) }
+  claim @clues() == old @clues() + (if @is_open() and not old @has_refused(answer) { 1 } else { 0 })
   claim old @is_open() or identical(self, old self)
   claim identical(self, Case { ..old self, wrong_answers: @wrong_answers, status: @status })
   claim @wrong_answers == old @wrong_answers or @wrong_answers == old @wrong_answers + [answer]
@@ -137,7 +136,7 @@ pub fn Case.answer(edit self, puzzle: Puzzle, answer: Home) {
   if not @is_open() { return }
   if is_same_track(puzzle.home, answer) {
     @status = :solved(answer)
-  } else if not @wrong_answers.has(answer) {
+  } else if not @has_refused(answer) {
     @wrong_answers.push(answer)
   }
 }

@@ -1,5 +1,5 @@
 // A day's track is where the cat lies at each minute. An answer is judged by its track alone.
-import ./calendar { Minute, twin_day }
+import ./calendar { Minute, days_from_solstice, twin_day }
 import ./room { Spot, beam_at, nap_at, tile }
 import ./sun { Home }
 
@@ -69,14 +69,27 @@ pub fn is_same_track(a: Home, b: Home) -> Bool {
   true
 }
 
+// Of two times at which an answer is wrong, the worse tells more, and the earlier wins a tie.
+spec fn tells_as_much(home: Home, answer: Home, time: Minute, other: Minute) -> Bool {
+  (error, other_error) = (error_at(home, answer, time), error_at(home, answer, other))
+  agree_at(home, answer, other) or error > other_error or (error == other_error and time <= other)
+}
+
 // The time of the snapshot that would best show what's wrong with an answer.
 pub fn telling_minute(home: Home, answer: Home) -> Minute? {
   claim (result is none) == is_same_track(home, answer)
   claim if result is some(found) { not agree_at(home, answer, found) }
+  claim if result is some(found) {
+    every minute in -720..720 { tells_as_much(home, answer, found, minute) }
+  }
 
   var worst: Minute? = none
   for minute in -720..720 {
     invariant (worst is none) == every earlier in -720..minute { agree_at(home, answer, earlier) }
+    invariant if worst is some(found) {
+      found < minute
+        and every earlier in -720..minute { tells_as_much(home, answer, found, earlier) }
+    }
 
     if agree_at(home, answer, minute) { continue }
     if worst is some(other) and error_at(home, answer, other) >= error_at(home, answer, minute) {
@@ -100,6 +113,27 @@ fn error_at(home: Home, answer: Home, minute: Minute) -> Int {
 pub proof fn right_answers_pass(home: Home) {
   claim is_same_track(home, home)
   claim is_same_track(home, Home { ..home, day: twin_day(home.day) })
+}
+
+// Whether two answers differ at most in which side of the solstice they're on.
+pub spec fn is_same_answer(a: Home, b: Home) -> Bool {
+  a.latitude == b.latitude
+    and a.facing == b.facing
+    and days_from_solstice(a.day) == days_from_solstice(b.day)
+}
+
+pub proof fn twins_are_refused_alike(home: Home, answer: Home, twin: Home) {
+  require is_same_answer(answer, twin)
+  claim telling_minute(home, answer) == telling_minute(home, twin)
+
+  prove every minute: Minute { beam_at(answer, minute) == beam_at(twin, minute) }
+  prove every minute: Minute {
+    agree_at(home, answer, minute) == agree_at(home, twin, minute)
+  }
+
+  if telling_minute(home, answer) is some(one) and telling_minute(home, twin) is some(other) {
+    prove tells_as_much(home, answer, one, other) and tells_as_much(home, twin, other, one)
+  }
 }
 
 // This says "within 10 cm" afresh, so that a slip in `are_close` can't pass unnoticed.

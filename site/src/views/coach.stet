@@ -11,7 +11,7 @@ import ../rules/calendar { clock_text }
 import ./chart_dialog { ChartDialog }
 
 pub view Coach() {
-  live is_refused = game.case.is_open() and game.case.wrong_answers.has(dials.home)
+  live is_refused = game.case.is_open() and game.case.has_refused(dials.home)
 
   <footer class="coach" class.refused={@is_refused}>
     <p class="reading clues"><small>"Clues used"</small>" "<b>"{game.case.clues()}"</b></p>
