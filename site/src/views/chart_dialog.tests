@@ -1,7 +1,7 @@
 import test_tabs { BrowserTab, css, open_tab, role }
 import ../art/chart { on_chart }
 import ../art/pen { Point }
-import ../helpers { album, ask_at, click_floor, mark_at, text_of }
+import ../helpers { album, ask_at, click_floor, mark_at, miss_olive, text_of }
 
 with test_tabs
 
@@ -69,4 +69,15 @@ test "the best fit to marks that are on the cat does fit them" {
   tab.click("Try the best fit")
   expect album(tab) == ["12:00 0 cm off", "15:15 0 cm off"]
   expect text_of(tab, ".advice") == "Your model fits every mark. Is this the place?"
+}
+
+test "the best fit is no longer an answer that's been refused, or its twin" {
+  tab = open_tab("/?cat=7")
+  miss_olive(tab)
+  tab.click("Chart")
+  expect glows(tab, 255, 9)
+  tab.click("Try the best fit")
+  expect text_of(tab, ".dial b") != "7°N | 17 September | 99° E"
+  expect text_of(tab, ".dial b") != "7°N | 25 March | 99° E"
+  expect tab.is_enabled("This is the place")
 }
