@@ -2,6 +2,7 @@ import test_tabs { BrowserTab, css, open_tab, role }
 import ../art/chart { on_chart }
 import ../art/pen { Point }
 import ../helpers { album, ask_at, click_floor, mark_at, miss_olive, text_of }
+import ../rules/calendar { twin_day }
 
 with test_tabs
 
@@ -14,6 +15,13 @@ fn pixel_for(tab: BrowserTab, day: Int, latitude: Int) -> Point {
 fn glows(tab: BrowserTab, day: Int, latitude: Int) -> Bool {
   pixel = pixel_for(tab, day, latitude)
   tab.color_at(plot(), pixel.x, pixel.y).r > 180
+}
+
+fn pick(tab: BrowserTab, day: Int, latitude: Int) {
+  pixel = pixel_for(tab, day, latitude)
+  tab.point_at(plot(), pixel.x, pixel.y)
+  tab.pointer_down()
+  tab.pointer_up()
 }
 
 // Miso's noon sun is 37° from overhead, as it is that day at 34°S, and in December at 13°N.
@@ -39,12 +47,7 @@ test "a click on the glow sets the dials, and a click in the dark doesn't" {
   tab = open_tab("/")
   mark_at(tab, 0)
   tab.click("Chart (+1 clue)")
-  for latitude in [0, -34] {
-    pixel = pixel_for(tab, 256, latitude)
-    tab.point_at(plot(), pixel.x, pixel.y)
-    tab.pointer_down()
-    tab.pointer_up()
-  }
+  for latitude in [0, -34] { pick(tab, 256, latitude) }
 
   expect text_of(tab, ".latitude b") == "34°S" and text_of(tab, ".window b") == "7° N"
   expect tab.count(css(".gap.snug")) == 1
@@ -80,4 +83,29 @@ test "the best fit is no longer an answer that's been refused, or its twin" {
   expect text_of(tab, ".dial b") != "7°N | 17 September | 99° E"
   expect text_of(tab, ".dial b") != "7°N | 25 March | 99° E"
   expect tab.is_enabled("This is the place")
+}
+
+type Way = best_fit | same_date | twin_date
+
+fn dial(tab: BrowserTab, name: Str) -> Int { tab.value(name).to_int() else panic("not a number") }
+
+test "however a home is taken from the chart, it's never one that's been refused" {
+  set_time_limit(120s)
+  tab = open_tab("/?cat={each(1, 3)}")
+  mark_at(tab, 60)
+  tab.click("Chart (+1 clue)")
+  tab.click("Try the best fit")
+  for way in [Way.same_date, :twin_date, :best_fit, :twin_date, :same_date, :best_fit] {
+    tab.click("This is the place")
+    expect text_of(tab, ".advice").starts_with("Nobody home!")
+    (day, latitude) = (dial(tab, "Date"), dial(tab, "Latitude"))
+    tab.click("Chart")
+    match way {
+      :best_fit => tab.click("Try the best fit")
+      :same_date => pick(tab, day, latitude)
+      :twin_date => pick(tab, twin_day(day), latitude)
+    }
+
+    expect tab.count(role(:dialog)) == 0 and tab.is_enabled("This is the place")
+  }
 }
