@@ -32,8 +32,7 @@ The page is written in Stet, whose pages are experimental. It has been tried onl
    lands within 15 cm of a wall or on it, even with a square meter of sunlight on the floor. It could
    lie in the middle of what's left, which would change every track.
 4. **Should a snapshot with no cat count against a model?** The coach and the chart go by marks
-   alone, so they can suggest an answer that such a snapshot rules out. The chart's best fit can also
-   be an answer that's been refused. Both could leave those out.
+   alone, so they can suggest an answer that such a snapshot rules out.
 5. **Should the player be told of a save that can't be read?** One bad case makes the page start
    afresh without a word, though the old text is kept in the browser under `cases.unread`. The page
    doesn't write such a save itself. It could show a notice, or keep the cases that are sound.
@@ -74,8 +73,9 @@ Each proof is about the calls that return, and none says that the sun's formula 
 - **The coach's advice is true.** It points out a missing or stray mark first, and then always has a
   reason for a wrong answer. It says that a model fits only if the gap to every mark is 3 cm or less.
   Measuring a gap, and the advice's wording, are only tested.
-- **The chart lists every latitude and date whose gaps are 12 cm or less, and no others,** best
+- **The chart finds every latitude and date whose gaps are 12 cm or less, and no others,** best
   first. That's with the window turned as the chart picks, and with one date for each pair of twins.
+  It then leaves out each refused answer and its twin, and nothing else.
   That it turns the window well, and so finds the real home, is only tested.
 - **A day's track has every nap and no other,** in order, and the year has the track of each day.
 - **The page gives up on a cat only after a yes** to a question. That it's the same cat that was

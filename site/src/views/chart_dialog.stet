@@ -4,11 +4,13 @@ import ../art/chart { candidate_near, paint_chart }
 import ../dials
 import ../game
 import ../rules/fit { candidates }
+import ../rules/ruled_out { still_possible }
 import ../rules/sun { Home }
 import ./picture { Picture, pointer_in }
 
 pub view ChartDialog(on.close) {
-  live found = candidates(game.marks)
+  live fitting = candidates(game.marks)
+  live found = still_possible(@fitting, game.case)
 
   fn try_out(home: Home?) {
     dials.set(home else return)
@@ -18,8 +20,11 @@ pub view ChartDialog(on.close) {
   <dialog.Dialog class="roomy" aria-label="Navigator's chart" on.close={on.close()}>
     <h2>"Navigator's chart"</h2>
     <p>
-      if @found.is_empty() {
+      if @fitting.is_empty() {
         "No home on the dials fits these marks. Is each one on the cat?"
+      } else if @found.is_empty() {
+        "No home is left, since your other clues rule out each one that fits these marks. Is every "
+        "mark on the cat?"
       } else {
         "The brighter a latitude and date, the better they fit your marks. Pick one, and the dials "
         "are set to it, with the window turned to suit."
@@ -32,7 +37,7 @@ pub view ChartDialog(on.close) {
       on.click={try_out(candidate_near(pointer_in(event, chart.width), @found))}
     >
       <Picture
-        scene={(game.marks, dials.home)}
+        scene={(@found, dials.home)}
         width={chart.width}
         height={chart.height}
         aria-label="Homes that fit the marks"
