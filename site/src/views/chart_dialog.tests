@@ -1,7 +1,7 @@
 import test_tabs { BrowserTab, css, open_tab, role }
 import ../art/chart { on_chart }
 import ../art/pen { Point }
-import ../helpers { album, ask_at, click_floor, mark_at, miss_olive, text_of }
+import ../helpers { album, ask_at, click_floor, hex, mark_at, miss_olive, text_of }
 import ../rules/calendar { twin_day }
 
 with test_tabs
@@ -108,4 +108,43 @@ test "however a home is taken from the chart, it's never one that's been refused
 
     expect tab.count(role(:dialog)) == 0 and tab.is_enabled("This is the place")
   }
+}
+
+test "a home that has a cat when a snapshot has none isn't lit, picked or the best fit" {
+  tab = open_tab("/?cat=3")
+  mark_at(tab, 120)
+  tab.click("Chart (+1 clue)")
+  expect glows(tab, 268, -65)
+  tab.click("Close")
+
+  for minute in [-60, 240] { ask_at(tab, minute) }
+  tab.click("Chart")
+  expect not glows(tab, 268, -65) and not glows(tab, twin_day(268), -65) and glows(tab, 252, 67)
+  pick(tab, 268, -65)
+  expect not text_of(tab, ".dial b").starts_with("65°S | 26 September")
+  if tab.count(role(:dialog)) == 0 { tab.click("Chart") }
+  tab.click("Try the best fit")
+  for minute in [-60, 240] {
+    tab.type("Time of day", "{minute}")
+    expect not text_of(tab, ".model .tag").contains("Sunbeam on")
+  }
+}
+
+// What the chart shows at some homes that fit Miso's noon mark, and some that don't.
+fn colors(tab: BrowserTab) -> List<Text> {
+  [(256, 39), (256, -34), (340, 14), (200, 58), (200, -16), (256, 0)].map(((day, latitude)) => {
+    pixel = pixel_for(tab, day, latitude)
+    hex(tab.color_at(plot(), pixel.x, pixel.y))
+  })
+}
+
+test "a snapshot whose cat isn't marked yet rules out nothing" {
+  tab = open_tab("/")
+  mark_at(tab, 0)
+  tab.click("Chart (+1 clue)")
+  before = colors(tab)
+  tab.click("Close")
+  ask_at(tab, 60)
+  tab.click("Chart")
+  expect colors(tab) == before and glows(tab, 256, 39)
 }

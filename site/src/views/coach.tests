@@ -1,4 +1,4 @@
-import test_tabs { css, open_tab, role }
+import test_tabs { BrowserTab, css, open_tab, role }
 import ../helpers { album, ask_at, find_miso, floor_color, mark_at, miss_olive, set_dials, text_of }
 
 with test_tabs
@@ -42,6 +42,41 @@ test "the reason that's given for an empty snapshot is true whether or not its f
   ask_at(tab, minute)
   expect (floor_color(tab, "The snapshot", x, y).r > 240) == is_lit
   expect text_of(tab, ".advice").starts_with("The cat needs room in the very middle of a sunbeam.")
+}
+
+// This model's cat is 15 cm from a wall at 08:00, and 27 cm from one at 16:00.
+fn model_an_extra_nap(tab: BrowserTab) {
+  for minute in [0, 60] { mark_at(tab, minute) }
+  for minute in [-240, 240] { ask_at(tab, minute) }
+  set_dials(tab, 47, 234, 187)
+}
+
+fn extra_nap_at(time: Str) -> Text {
+  "Your model has a nap at {time}, but your snapshot shows that Miso was out."
+}
+
+test "the coach names the earliest snapshot with no cat that rules a model out" {
+  tab = open_tab("/")
+  model_an_extra_nap(tab)
+  expect album(tab) == ["12:00 1 cm off", "13:00 1 cm off", "08:00 no cat", "16:00 no cat"]
+  expect text_of(tab, ".advice") == extra_nap_at("16:00")
+  ask_at(tab, -224)
+  expect text_of(tab, ".advice") == extra_nap_at("08:16")
+
+  // This one's cat is in at 08:16 too, but only 15 cm from a wall.
+  set_dials(tab, 39, 255, 187)
+  expect text_of(tab, ".model .tag").starts_with("Model at 08:16 Sunbeam on")
+  expect text_of(tab, ".advice") == "Your model fits every mark. Is this the place?"
+  tab.click("This is the place")
+  expect text_of(tab, ".advice") == "You found Miso with 5 clues!"
+}
+
+test "a model that a snapshot rules out can still be given, at the usual price" {
+  tab = open_tab("/")
+  model_an_extra_nap(tab)
+  tab.click("This is the place")
+  expect text_of(tab, ".advice").starts_with("Nobody home! Your model fits the marks, but")
+  expect text_of(tab, ".clues") == "Clues used 5"
 }
 
 test "a wrong answer costs one clue, and can't be given again" {
