@@ -3,6 +3,7 @@ import ./calendar { Minute }
 import ./case { Case, Snapshot }
 import ./fit { is_snug, marks_of }
 import ./room { nap_at }
+import ./ruled_out { is_ruled_out_by_snapshot }
 import ./sun { Home }
 import ./track { agree_at, is_same_answer, is_same_track, telling_minute, twins_are_refused_alike }
 
@@ -50,7 +51,7 @@ pub fn advise(home: Home, case: Case, model: Home) -> Advice {
     :mark_cat(_) | :move_mark(_) => unmarked is not none
     :ask_second => mark_count == 1
     :turn_dials => mark_count >= 2 and not fits
-    :answer => mark_count >= 2 and fits
+    :answer => mark_count >= 2 and fits and not is_ruled_out_by_snapshot(home, case, model)
     :refused_for_marks => not fits
     :refused_for_nap(at) => fits and nap_at(home, at) is none and nap_at(model, at) is not none
     :refused_at(at) => fits and nap_at(home, at) is not none and not agree_at(home, model, at)
