@@ -13,6 +13,11 @@ your marks. Two clues or fewer earn three paws. There are 999 cats in 59 cities,
 `?cat=42` gives everyone the same one. Progress is saved in the browser. Without such a link, the
 page opens the latest case that's unfinished, or else the next cat, and puts it in the address.
 
+A snapshot with no cat *rules out* a model whose cat is then 25 cm or more from every wall. The
+coach says so, though that answer may still be given. A wrong answer rules out itself and its twin,
+which is the same latitude and direction on the date with the same sun. The chart leaves out every
+home that's ruled out, and says so if none is left.
+
 The page is written in Stet, whose pages are experimental. It has been tried only in Chromium.
 
     stet run --watch    # serves the page, and needs Node 22.15 or later
@@ -31,9 +36,7 @@ The page is written in Stet, whose pages are experimental. It has been tried onl
 3. **Should the cat lie in a patch that a wall cuts off?** It's out whenever the window's middle
    lands within 15 cm of a wall or on it, even with a square meter of sunlight on the floor. It could
    lie in the middle of what's left, which would change every track.
-4. **Should a snapshot with no cat count against a model?** The coach and the chart go by marks
-   alone, so they can suggest an answer that such a snapshot rules out.
-5. **Should the player be told of a save that can't be read?** One bad case makes the page start
+4. **Should the player be told of a save that can't be read?** One bad case makes the page start
    afresh without a word, though the old text is kept in the browser under `cases.unread`. The page
    doesn't write such a save itself. It could show a notice, or keep the cases that are sound.
 
@@ -59,24 +62,26 @@ Each proof is about the calls that return, and none says that the sun's formula 
   chart,** and nothing for a repeat, a mark, a right answer or giving up. Each move changes only its
   own part of the case, and a mark only its own snapshot. A solved case earns three paws for up to
   two clues, two for up to four and otherwise one, and no other case earns any.
-- **Nobody pays again for a wrong answer or its twin,** which has the same latitude and direction
-  on the twin date. The coach says the same of both. That the button is disabled, and that an old
-  save which paid for both keeps its count, are only tested.
+- **Nobody pays again for a wrong answer or its twin,** and the coach says the same of both. That
+  the button is disabled, and that an old save which paid for both keeps its count, are only tested.
+- **An answer that would be accepted is never ruled out,** by a snapshot or by a wrong answer. That
+  takes a save's wrong answers on trust, so it doesn't cover one that's been edited by hand.
 - **No move changes a case that's over, or another cat's case.** No case is dropped from the
   casebook, and no cat has two. That the casebook keeps a move is proved for a snapshot, and only
   tested for the others. The next cat, and the one that's resumed, has an open case if any cat has.
   A case that's been begun and not finished is resumed before any new cat.
-- **The coach gives nothing away.** Two homes that show the same in the player's snapshots get the
-  same advice. While the dials are on a wrong answer that's been paid for, or its twin, it may also
-  tell one time at which that answer is over 10 cm out, and whether the cat is in then. That the
-  rest of the page keeps the secret is only tested.
+- **The coach and the chart give nothing away.** Two homes that show the same in the player's
+  snapshots get the same advice and the same chart. While the dials are on a wrong answer that's
+  been paid for, or its twin, the coach may also tell one time at which that answer is over 10 cm
+  out, and whether the cat is in then. That the rest of the page keeps the secret is only tested.
 - **The coach's advice is true.** It points out a missing or stray mark first, and then always has a
   reason for a wrong answer. It says that a model fits only if the gap to every mark is 3 cm or less.
-  Measuring a gap, and the advice's wording, are only tested.
+  It asks "Is this the place?" only if no snapshot rules that model out, and otherwise names the
+  earliest that does. Measuring a gap, and the advice's wording, are only tested.
 - **The chart finds every latitude and date whose gaps are 12 cm or less, and no others,** best
   first. That's with the window turned as the chart picks, and with one date for each pair of twins.
-  It then leaves out each refused answer and its twin, and nothing else.
-  That it turns the window well, and so finds the real home, is only tested.
+  It then leaves out just those that are ruled out. That it turns the window well, and so finds the
+  real home, is only tested, and so is what it paints and what a click picks.
 - **A day's track has every nap and no other,** in order, and the year has the track of each day.
 - **The page gives up on a cat only after a yes** to a question. That it's the same cat that was
   asked about is only tested. This proof assumes Stet's experimental model of a page.

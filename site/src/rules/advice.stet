@@ -2,8 +2,8 @@
 import ./calendar { Minute }
 import ./case { Case, Snapshot }
 import ./fit { is_snug, marks_of }
-import ./room { nap_at }
-import ./ruled_out { is_ruled_out_by_snapshot }
+import ./room { beam_at, nap_at }
+import ./ruled_out { empty_minutes, extra_nap, is_ruled_out_by_snapshot, rules_out }
 import ./sun { Home }
 import ./track { agree_at, is_same_answer, is_same_track, telling_minute, twins_are_refused_alike }
 
@@ -14,6 +14,7 @@ pub type Advice =
   | move_mark(Minute)
   | ask_second
   | turn_dials
+  | ruled_out_at(Minute)
   | answer
   | refused_for_marks
   | refused_for_nap(Minute)
@@ -30,6 +31,12 @@ spec fn reminder_for(snapshot: Snapshot) -> Advice {
 
 spec fn is_always_out(home: Home, case: Case) -> Bool {
   every snapshot in case.snapshots { nap_at(home, snapshot.minute) is none }
+}
+
+spec fn is_first_to_rule_out(home: Home, case: Case, model: Home, minute: Minute) -> Bool {
+  case.has_snapshot(minute)
+    and rules_out(home, minute, model)
+    and every it in case.snapshots { it.minute >= minute or not rules_out(home, it.minute, model) }
 }
 
 // This tells no more of the real home than the player has paid for, by snapshots or wrong answers.
@@ -51,6 +58,7 @@ pub fn advise(home: Home, case: Case, model: Home) -> Advice {
     :mark_cat(_) | :move_mark(_) => unmarked is not none
     :ask_second => mark_count == 1
     :turn_dials => mark_count >= 2 and not fits
+    :ruled_out_at(at) => mark_count >= 2 and fits and is_first_to_rule_out(home, case, model, at)
     :answer => mark_count >= 2 and fits and not is_ruled_out_by_snapshot(home, case, model)
     :refused_for_marks => not fits
     :refused_for_nap(at) => fits and nap_at(home, at) is none and nap_at(model, at) is not none
@@ -75,7 +83,12 @@ pub fn advise(home: Home, case: Case, model: Home) -> Advice {
   match marks.size {
     0 => if case.snapshots.is_empty() { :ask_first } else { :try_another_time }
     1 => :ask_second
-    else => if is_snug(model, marks) { :answer } else { :turn_dials }
+    _ if not is_snug(model, marks) => :turn_dials
+    else => if extra_nap(model, empty_minutes(home, case)) is some(at) {
+      :ruled_out_at(at)
+    } else {
+      :answer
+    }
   }
 }
 
@@ -107,4 +120,7 @@ pub proof fn twins_get_the_same_advice(home: Home, case: Case, model: Home, twin
   claim advise(home, case, model) == advise(home, case, twin)
 
   twins_are_refused_alike(home, model, twin)
+  prove every minute: Minute { beam_at(model, minute) == beam_at(twin, minute) }
+  prove every minute: Minute { rules_out(home, minute, model) == rules_out(home, minute, twin) }
+  prove is_snug(model, marks_of(case.snapshots)) == is_snug(twin, marks_of(case.snapshots))
 }

@@ -2,9 +2,9 @@
 import random
 import ./calendar { Minute, days_in_year }
 import ./cities { City }
-import ./room { elbow_room, nap_at }
+import ./room { nap_at }
 import ./sun { Home }
-import ./track { is_same_track, tolerance }
+import ./track { is_in_plain_view, is_same_track }
 
 pub const cat_count = 999
 pub const least_sunny_minutes = 4 * 60
@@ -46,11 +46,6 @@ pub fn sunny_minutes(home: Home) -> Int {
 
 spec fn is_asleep(home: Home, minute: Int) -> Bool {
   -720 <= minute < 720 and nap_at(home, minute) is not none
-}
-
-// Whether the cat is so far from the walls that any accepted answer has it on the floor too.
-fn is_in_plain_view(home: Home, minute: Minute) -> Bool {
-  nap_at(home, minute) is some(cat) and cat.is_inside(elbow_room + tolerance)
 }
 
 // The middle one of the whole hours at which the cat is in plain view.

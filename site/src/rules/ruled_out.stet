@@ -4,7 +4,33 @@ import ./case { Case }
 import ./fit { Candidate }
 import ./room { nap_at }
 import ./sun { Home }
-import ./track { is_same_answer }
+import ./track { is_in_plain_view, is_same_answer, is_same_track }
+
+// The times of the snapshots that have no cat. The rest of this file's code can't see the home.
+pub fn empty_minutes(home: Home, case: Case) -> List<Minute> {
+  claim every minute: Minute {
+    result.has(minute) == (case.has_snapshot(minute) and nap_at(home, minute) is none)
+  }
+
+  case.snapshots.map(snapshot => snapshot.minute).filter(minute => nap_at(home, minute) is none)
+}
+
+// The earliest of those times at which the model has a cat. One that's near a wall doesn't count,
+// since a right answer can have a cat there.
+pub fn extra_nap(model: Home, empty: [Minute]) -> Minute? {
+  claim (result is none) == every minute in empty { not naps_25_cm_from_every_wall(model, minute) }
+  claim if result is some(first) {
+    empty.has(first) and naps_25_cm_from_every_wall(model, first)
+      and every minute in empty { minute >= first or not naps_25_cm_from_every_wall(model, minute) }
+  }
+
+  empty.filter(minute => is_in_plain_view(model, minute)).min()
+}
+
+// The candidates that the chart shows, in the order that they came.
+pub fn still_possible(found: [Candidate], case: Case, empty: [Minute]) -> List<Candidate> {
+  found.filter(it => not case.has_refused(it.home) and extra_nap(it.home, empty) is none)
+}
 
 // This gives the floor's 400 by 320 cm and the 25 cm afresh, so that a slip in the code's constants
 // can't pass unnoticed.
@@ -22,22 +48,42 @@ pub spec fn is_ruled_out_by_snapshot(home: Home, case: Case, model: Home) -> Boo
   any snapshot in case.snapshots { rules_out(home, snapshot.minute, model) }
 }
 
-spec fn is_ruled_out(model: Home, case: Case) -> Bool {
-  any paid in case.wrong_answers { is_same_answer(paid, model) }
-}
-
-// The candidates that the chart shows, in the order that they came.
-pub fn still_possible(found: [Candidate], case: Case) -> List<Candidate> {
-  claim result == found.filter(it => not is_ruled_out(it.home, case))
-
-  found.filter(it => not case.has_refused(it.home))
+spec fn is_ruled_out(home: Home, case: Case, model: Home) -> Bool {
+  is_ruled_out_by_snapshot(home, case, model)
+    or any paid in case.wrong_answers { is_same_answer(paid, model) }
 }
 
 // The chart shows each home that fits the marks, unless a snapshot or a wrong answer rules it out.
 pub proof fn chart_heeds_the_clues(home: Home, case: Case, found: [Candidate]) {
-  spec shown = still_possible(found, case)
-  claim every it in found {
-    shown.has(it)
-      == not (case.has_refused(it.home) or is_ruled_out_by_snapshot(home, case, it.home))
+  claim still_possible(found, case, empty_minutes(home, case))
+    == found.filter(it => not is_ruled_out(home, case, it.home))
+
+  empty = empty_minutes(home, case)
+  prove every it in found {
+    (extra_nap(it.home, empty) is none) == not is_ruled_out_by_snapshot(home, case, it.home)
   }
+}
+
+// A candidate stands for its twin too, so the two have to be ruled out together.
+pub proof fn twins_are_ruled_out_together(home: Home, case: Case, model: Home, twin: Home) {
+  require is_same_answer(model, twin)
+  claim is_ruled_out(home, case, model) == is_ruled_out(home, case, twin)
+}
+
+// No snapshot and no wrong answer ever rules out an answer that would be accepted.
+pub proof fn right_answers_stay_possible(home: Home, case: Case, answer: Home) {
+  require is_same_track(home, answer)
+  require every paid in case.wrong_answers { not is_same_track(home, paid) }
+  claim extra_nap(answer, empty_minutes(home, case)) is none and not case.has_refused(answer)
+}
+
+// The chart gives nothing away: two homes that the snapshots can't tell apart get the same one.
+pub proof fn chart_keeps_the_secret(home: Home, other: Home, case: Case, found: [Candidate]) {
+  require every it in case.snapshots { nap_at(home, it.minute) == nap_at(other, it.minute) }
+  claim still_possible(found, case, empty_minutes(home, case))
+    == still_possible(found, case, empty_minutes(other, case))
+
+  chart_heeds_the_clues(home, case, found)
+  chart_heeds_the_clues(other, case, found)
+  prove every it in found { is_ruled_out(home, case, it.home) == is_ruled_out(other, case, it.home) }
 }

@@ -1,6 +1,6 @@
 // A day's track is where the cat lies at each minute. An answer is judged by its track alone.
 import ./calendar { Minute, days_from_solstice, twin_day }
-import ./room { Spot, beam_at, nap_at, tile }
+import ./room { Spot, beam_at, elbow_room, nap_at, tile }
 import ./sun { Home }
 
 // Two cats that are this close are lying on top of each other.
@@ -67,6 +67,11 @@ pub fn is_same_track(a: Home, b: Home) -> Bool {
   }
 
   true
+}
+
+// Whether the cat is so far from the walls that any home with the same track has it in too.
+pub fn is_in_plain_view(home: Home, minute: Minute) -> Bool {
+  nap_at(home, minute) is some(cat) and cat.is_inside(elbow_room + tolerance)
 }
 
 // Of two times at which an answer is wrong, the worse tells more, and the earlier wins a tie.

@@ -4,13 +4,13 @@ import ../art/chart { candidate_near, paint_chart }
 import ../dials
 import ../game
 import ../rules/fit { candidates }
-import ../rules/ruled_out { still_possible }
+import ../rules/ruled_out { empty_minutes, still_possible }
 import ../rules/sun { Home }
 import ./picture { Picture, pointer_in }
 
 pub view ChartDialog(on.close) {
   live fitting = candidates(game.marks)
-  live found = still_possible(@fitting, game.case)
+  live found = still_possible(@fitting, game.case, empty_minutes(game.puzzle.home, game.case))
 
   fn try_out(home: Home?) {
     dials.set(home else return)

@@ -3,6 +3,8 @@ import ../art/chart { on_chart }
 import ../art/pen { Point }
 import ../helpers { album, ask_at, click_floor, hex, mark_at, miss_olive, text_of }
 import ../rules/calendar { twin_day }
+import ../rules/room { nap_at }
+import ../rules/sun { Home }
 
 with test_tabs
 
@@ -87,7 +89,10 @@ test "the best fit is no longer an answer that's been refused, or its twin" {
 
 type Way = best_fit | same_date | twin_date
 
-fn dial(tab: BrowserTab, name: Str) -> Int { tab.value(name).to_int() else panic("not a number") }
+fn on_dials(tab: BrowserTab) -> Home {
+  settings = ["Latitude", "Date", "Window direction"].filter_map(dial => tab.value(dial).to_int())
+  Home { latitude: settings[0], day: settings[1], facing: settings[2] }
+}
 
 test "however a home is taken from the chart, it's never one that's been refused" {
   set_time_limit(120s)
@@ -98,12 +103,12 @@ test "however a home is taken from the chart, it's never one that's been refused
   for way in [Way.same_date, :twin_date, :best_fit, :twin_date, :same_date, :best_fit] {
     tab.click("This is the place")
     expect text_of(tab, ".advice").starts_with("Nobody home!")
-    (day, latitude) = (dial(tab, "Date"), dial(tab, "Latitude"))
+    refused = on_dials(tab)
     tab.click("Chart")
     match way {
       :best_fit => tab.click("Try the best fit")
-      :same_date => pick(tab, day, latitude)
-      :twin_date => pick(tab, twin_day(day), latitude)
+      :same_date => pick(tab, refused.day, refused.latitude)
+      :twin_date => pick(tab, twin_day(refused.day), refused.latitude)
     }
 
     expect tab.count(role(:dialog)) == 0 and tab.is_enabled("This is the place")
@@ -124,10 +129,8 @@ test "a home that has a cat when a snapshot has none isn't lit, picked or the be
   expect not text_of(tab, ".dial b").starts_with("65°S | 26 September")
   if tab.count(role(:dialog)) == 0 { tab.click("Chart") }
   tab.click("Try the best fit")
-  for minute in [-60, 240] {
-    tab.type("Time of day", "{minute}")
-    expect not text_of(tab, ".model .tag").contains("Sunbeam on")
-  }
+  best = on_dials(tab)
+  expect not [-60, 240].any(minute => nap_at(best, minute) is some(cat) and cat.is_inside(25))
 }
 
 // What the chart shows at some homes that fit Miso's noon mark, and some that don't.
@@ -147,4 +150,17 @@ test "a snapshot whose cat isn't marked yet rules out nothing" {
   ask_at(tab, 60)
   tab.click("Chart")
   expect colors(tab) == before and glows(tab, 256, 39)
+}
+
+// No beam gets from the middle of the floor to a wall in ten minutes.
+test "a chart whose homes are all ruled out says that none is left" {
+  tab = open_tab("/")
+  ask_at(tab, 230)
+  click_floor(tab, 0, 200)
+  tab.click("Chart (+1 clue)")
+  expect tab.is_enabled("Try the best fit")
+  tab.click("Close")
+  ask_at(tab, 240)
+  tab.click("Chart")
+  expect tab.has_text(role(:dialog), "No home is left") and tab.is_disabled("Try the best fit")
 }

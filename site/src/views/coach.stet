@@ -71,6 +71,7 @@ fn wording(advice: Advice) -> Text {
     :ask_second =>
       "Many homes fit one mark. A second snapshot, hours from the first, will narrow them down."
     :turn_dials => "Turn the dials until each ring lands on its cross. A ring is the model's sunbeam at that time."
+    :ruled_out_at(minute) => "Your model has a nap at {clock_text(minute)}, but your snapshot shows that {game.name} was out."
     :answer => "Your model fits every mark. Is this the place?"
     :refused_for_marks => "Your model doesn't fit all of your marks yet."
     :refused_for_nap(minute) =>
