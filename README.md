@@ -36,9 +36,6 @@ The page is written in Stet, whose pages are experimental. It has been tried onl
 3. **Should the cat lie in a patch that a wall cuts off?** It's out whenever the window's middle
    lands within 15 cm of a wall or on it, even with a square meter of sunlight on the floor. It could
    lie in the middle of what's left, which would change every track.
-4. **Should the player be told of a save that can't be read?** One bad case makes the page start
-   afresh without a word, though the old text is kept in the browser under `cases.unread`. The page
-   doesn't write such a save itself. It could show a notice, or keep the cases that are sound.
 
 ## The rules that it keeps
 
@@ -89,7 +86,10 @@ Each proof is about the calls that return, and none says that the sun's formula 
 ### Checked as it runs
 
 - A save is read only if its numbers are in range, no cat has two cases, and no case has the same
-  snapshot twice. Otherwise the page starts afresh.
+  snapshot twice. Otherwise the page starts afresh, keeps the old text, and says so in a notice
+  that stays until it's dismissed. The notice comes on each visit until a move is saved, which
+  puts the old text under `cases.unread`. Turning a dial isn't a move, and dials that can't be read
+  are just reset.
 - A dial's setting has to be in range, and an answer has to be judged against its own cat's home.
 
 ### Only tested
@@ -106,8 +106,8 @@ Each proof is about the calls that return, and none says that the sun's formula 
   a right answer is tried for the first 60 cats, with three marks that span the day's naps. With
   fewer marks, or closer ones, it can be wrong.
 - That a click anywhere on the cat marks it, and that a reload or Back stays with the same cat.
-- The year's figures, saving (with an old save, two tabs and full storage), and what the page draws
-  or does with a click.
+- The year's figures, saving (with old saves, two tabs and full storage), the notice of a save that
+  can't be read, and what the page draws or does with a click.
 
 ## What it simplifies
 

@@ -73,4 +73,5 @@ dialog h2 { color: var(--gold); font-size: 1.5rem }
 @media (width < 860px) {
   .page { max-width: 620px }
   main { grid-template-columns: minmax(0, 1fr) }
+  .toasts { --toasts-inset: auto 1rem 9rem auto }
 }

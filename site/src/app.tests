@@ -1,4 +1,4 @@
-import test_tabs { BrowserTab, css, open_tab, role }
+import test_tabs { BrowserTab, css, open_blank_tab, open_tab, role, wait }
 import ./helpers { ask_at, find_miso, floor_color, hex, mark_at, set_dials, text_of }
 import ./rules/deal { Puzzle, deal }
 import ./rules/room { nap_at }
@@ -97,6 +97,15 @@ test "a phone shows the model, its dials and the coach together, with nothing cu
   expect not tab.overflows_horizontally(css("html"))
   expect tab.bounding_box(role(:region, "Model")).height + tab.bounding_box(css(".coach")).height
     < 680
+}
+
+test "on a phone, the notice of an unreadable save doesn't cover the coach" {
+  tab = open_blank_tab()
+  tab.resize(360, 680)
+  tab.store(:local, "cases", `{oops`)
+  tab.visit("/")
+  wait(1s)
+  expect not tab.bounding_box(css(".toasts")).overlaps(tab.bounding_box(css(".coach")))
 }
 
 test "in a short window, tabbing to a dial brings it out from under the coach" {

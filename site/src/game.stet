@@ -1,6 +1,7 @@
 // The page's state: which cat is being looked for, its case, and the clock.
 import router
 import storage
+import widgets/toasts
 import ./rules/calendar { Minute }
 import ./rules/casebook { Casebook }
 import ./rules/deal { CatNumber, deal }
@@ -42,6 +43,15 @@ task name_cat_in_address {
   run while linked_cat() is none
 
   router.replace("?cat={@number}")
+}
+
+// Only a page that opens on such a save starts afresh, since one that's open keeps what it had.
+// The next move writes a sound save, and the slot then keeps the old text under "cases.unread".
+task tell_of_unreadable_save {
+  if not @saved.is_unreadable { return }
+  notice = "Your saved progress couldn't be read, so the game has started afresh. "
+    + "The old save is still kept in this browser."
+  toasts.show(notice, kind: :warning, duration: 0s)
 }
 
 task forget_picks {

@@ -1,5 +1,5 @@
 import json
-import test_tabs { BrowserTab, open_blank_tab, open_tab, role }
+import test_tabs { BrowserTab, becomes_true, open_blank_tab, open_tab, role, wait }
 import ./helpers { album, ask_at, find_miso, mark_at, set_dials, text_of }
 import ./rules/casebook { Casebook }
 
@@ -24,6 +24,10 @@ fn saved_in(tab: BrowserTab) -> Casebook {
   json.decode<Casebook>(tab.stored(:local, "cases") else panic("nothing was saved"))
 }
 
+fn has_notice(tab: BrowserTab) -> Bool {
+  tab.screen().contains("Your saved progress couldn't be read")
+}
+
 test "what the first version saved still means the same" {
   tab = open_blank_tab()
   tab.store(:local, "cases", first_save)
@@ -41,6 +45,7 @@ test "a save that paid for a wrong answer and for its twin keeps its clues and i
   tab.store(:local, "cases", save_with_twins)
   tab.visit("/")
   expect tab.is_visible("No. 7, Olive") and text_of(tab, ".clues") == "Clues used 5"
+  expect not has_notice(tab)
   set_dials(tab, 9, 255, 100)
   tab.click("This is the place")
   expect text_of(tab, ".advice") == "You found Olive with 5 clues!"
@@ -57,6 +62,43 @@ test "a save with a repeated case or snapshot, or a number out of range, isn't u
   tab.store(:local, "cases", first_save.replace(good, bad))
   tab.visit("/")
   expect tab.is_visible("No. 1, Miso") and text_of(tab, ".clues") == "Clues used 0"
+  expect has_notice(tab)
+}
+
+test "a save that can't be read is kept, and the player is told until they've made a move" {
+  tab = open_blank_tab()
+  tab.store(:local, "cases", `{oops`)
+  tab.visit("/")
+  expect tab.is_visible("No. 1, Miso") and has_notice(tab)
+  expect tab.stored(:local, "cases") == `{oops`
+  tab.reload()
+  expect has_notice(tab)
+  tab.click("Dismiss")
+  expect becomes_true(2s, () => not has_notice(tab))
+  ask_at(tab, 0)
+  tab.reload()
+  expect not has_notice(tab) and album(tab) == ["12:00 unmarked"]
+  expect tab.stored(:local, "cases.unread") == `{oops`
+}
+
+test "the notice outlasts time and moves, until it's dismissed" {
+  tab = open_blank_tab()
+  tab.store(:local, "cases", `{oops`)
+  tab.visit("/?cat=2")
+  tab.set_frame_rate(2)
+  ask_at(tab, 180)
+  wait(1m)
+  expect has_notice(tab) and tab.count("Dismiss") == 1
+}
+
+test "there's no notice on a first visit, or in a tab that carries on when the save goes bad" {
+  tab = open_tab("/")
+  expect not has_notice(tab)
+  ask_at(tab, 0)
+  tab.store(:local, "cases", `{oops`)
+  ask_at(tab, 60)
+  expect album(tab) == ["12:00 unmarked", "13:00 unmarked"] and not has_notice(tab)
+  expect tab.stored(:local, "cases.unread") == `{oops`
 }
 
 test "a tab that slept through another's moves can't win a case that's over, or lose the others" {

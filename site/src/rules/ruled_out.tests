@@ -2,7 +2,6 @@ import ./case { Case }
 import ./deal { deal }
 import ./fit { candidates, marks_of }
 import ./room { nap_at }
-import ./sun { Home }
 
 test "a snapshot that isn't marked yet leaves the whole chart as it was" {
   home = deal(1).home
