@@ -25,18 +25,6 @@ The page is written in Stet, whose pages are experimental. It has been tried onl
     stet prove          # proves the claims
     stet release        # writes the site to site/dist
 
-## Open questions for the owner
-
-1. **Should an answer in the wrong hemisphere win?** Only the track is judged, as the spec asks. For
-   cat 98, at 17°N on 1 June, 19°S on 6 December facing 307° wins. At least 225 cats accept an answer
-   that's 10° or more out, and 97 one across the equator. The page could accept less, or deal longer
-   tracks, which would move cats that links and saves rely on.
-2. **Should the length of the naps count?** Beams are compared, and not cats. So for cat 871, 0° on
-   11 September facing 354° wins with 113 minutes of naps, where the real cat has 244.
-3. **Should the cat lie in a patch that a wall cuts off?** It's out whenever the window's middle
-   lands within 15 cm of a wall or on it, even with a square meter of sunlight on the floor. It could
-   lie in the middle of what's left, which would change every track.
-
 ## The rules that it keeps
 
 ### Proved
@@ -119,11 +107,24 @@ A sunbeam says nothing about longitude, so the city is only for show. Latitude a
 make up for each other, so an accepted answer may be far from the truth, even by 36°. Seasons have
 their temperate names, even in the tropics.
 
+## Its limits
+
+- **Only the track is judged, so an answer in the wrong hemisphere can win.** For cat 98, at 17°N on
+  1 June, 19°S on 6 December facing 307° wins. At least 225 cats accept an answer that's 10° or more
+  out, and 97 one across the equator.
+- **Beams are compared, so the length of the naps doesn't count.** For cat 871, 0° on 11 September
+  facing 354° wins with 113 minutes of naps, where the real cat has 244.
+- **The cat is out when a wall cuts off the middle of the beam,** or comes within 15 cm of it, even
+  with a square meter of sunlight on the floor.
+- **The chart has one direction for each latitude and date.** Marks that are close to the window can
+  leave that a degree or two out. If that home is then ruled out, its place goes dark, even where
+  it's the real latitude and date. A mark that's further from the window brings it back.
+
 ## The code
 
 It's all in site/src.
 
-- rules/ has the sun, the room, dealing and judging, with no vars or views.
+- rules/ has the sun, the room, dealing, judging and ruling out, with no vars or views.
 - art/ paints the canvases.
 - game.stet and dials.stet have the page's state, and views/ has its parts.
 
