@@ -121,6 +121,9 @@ pub proof fn twins_get_the_same_advice(home: Home, case: Case, model: Home, twin
 
   twins_are_refused_alike(home, model, twin)
   prove every minute: Minute { beam_at(model, minute) == beam_at(twin, minute) }
-  prove every minute: Minute { rules_out(home, minute, model) == rules_out(home, minute, twin) }
+  prove every minute: Minute {
+    rules_out(home, minute, model) == rules_out(home, minute, twin)
+  }
+
   prove is_snug(model, marks_of(case.snapshots)) == is_snug(twin, marks_of(case.snapshots))
 }

@@ -20,8 +20,9 @@ pub fn empty_minutes(home: Home, case: Case) -> List<Minute> {
 pub fn extra_nap(model: Home, empty: [Minute]) -> Minute? {
   claim (result is none) == every minute in empty { not naps_25_cm_from_every_wall(model, minute) }
   claim if result is some(first) {
-    empty.has(first) and naps_25_cm_from_every_wall(model, first)
-      and every minute in empty { minute >= first or not naps_25_cm_from_every_wall(model, minute) }
+    empty.has(first) and naps_25_cm_from_every_wall(model, first) and every minute in empty {
+      minute >= first or not naps_25_cm_from_every_wall(model, minute)
+    }
   }
 
   empty.filter(minute => is_in_plain_view(model, minute)).min()
@@ -83,7 +84,10 @@ pub proof fn chart_keeps_the_secret(home: Home, other: Home, case: Case, found: 
   claim still_possible(found, case, empty_minutes(home, case))
     == still_possible(found, case, empty_minutes(other, case))
 
+  // Each chart is `found` less what's ruled out, and both homes rule out the same.
   chart_heeds_the_clues(home, case, found)
   chart_heeds_the_clues(other, case, found)
-  prove every it in found { is_ruled_out(home, case, it.home) == is_ruled_out(other, case, it.home) }
+  prove every it in found {
+    is_ruled_out(home, case, it.home) == is_ruled_out(other, case, it.home)
+  }
 }

@@ -135,10 +135,6 @@ pub proof fn twins_are_refused_alike(home: Home, answer: Home, twin: Home) {
   prove every minute: Minute {
     agree_at(home, answer, minute) == agree_at(home, twin, minute)
   }
-
-  if telling_minute(home, answer) is some(one) and telling_minute(home, twin) is some(other) {
-    prove tells_as_much(home, answer, one, other) and tells_as_much(home, twin, other, one)
-  }
 }
 
 // This says "within 10 cm" afresh, so that a slip in `are_close` can't pass unnoticed.
