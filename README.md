@@ -13,10 +13,11 @@ your marks. Two clues or fewer earn three paws. There are 999 cats in 59 cities,
 `?cat=42` gives everyone the same one. Progress is saved in the browser. Without such a link, the
 page opens the latest case that's unfinished, or else the next cat, and puts it in the address.
 
-A snapshot with no cat *rules out* a model whose cat is then 25 cm or more from every wall. The
-coach says so, though that answer may still be given. A wrong answer rules out itself and its twin,
-which is the same latitude and direction on the date with the same sun. The chart leaves out every
-home that's ruled out, and says so if none is left.
+A snapshot with no cat *rules out* a model whose cat is then 25 cm or more from every wall. Where
+the coach would say that such a model fits every mark, it names that nap instead, though the answer
+may still be given. A wrong answer rules out itself and its twin, which is the same latitude and
+direction on the date with the same sun. The chart leaves out every home that's ruled out, and says
+so if none is left.
 
 The page is written in Stet, whose pages are experimental. It has been tried only in Chromium.
 
@@ -90,8 +91,8 @@ Each proof is about the calls that return, and none says that the sun's formula 
   dealt, and compared with a digest. That also shows that dealing finds a room.
 - That an open case's page doesn't show whether the dials are right, for one pair of cats that a
   snapshot can't tell apart.
-- That the chart has the real latitude and date, for generated cats and marks. That its best fit is
-  a right answer is tried for the first 60 cats, with three marks that span the day's naps. With
+- That the chart finds the real latitude and date, for generated cats and marks. That its best fit
+  is a right answer is tried for the first 60 cats, with three marks that span the day's naps. With
   fewer marks, or closer ones, it can be wrong.
 - That a click anywhere on the cat marks it, and that a reload or Back stays with the same cat.
 - The year's figures, saving (with old saves, two tabs and full storage), the notice of a save that
@@ -117,8 +118,9 @@ their temperate names, even in the tropics.
 - **The cat is out when a wall cuts off the middle of the beam,** or comes within 15 cm of it, even
   with a square meter of sunlight on the floor.
 - **The chart has one direction for each latitude and date.** Marks that are close to the window can
-  leave that a degree or two out. If that home is then ruled out, its place goes dark, even where
-  it's the real latitude and date. A mark that's further from the window brings it back.
+  leave that a few degrees out. If that home is then ruled out, its place goes dark, even where it's
+  the real latitude and date. With one mark at 12:31, cat 989's real place offers 261° for 259°,
+  which is refused. The right answer can still be set on the dials, and wins.
 
 ## The code
 
