@@ -5,7 +5,8 @@ room's latitude, the date, and which way the window faces.
 
 1. Pick a time of day, and ask for a snapshot.
 2. Click on the cat to mark its place on the tiles.
-3. Turn the model room's three dials until its sunbeam lands on every mark.
+3. Pin a mark and slide the latitude, or turn all three dials, until the model room's sunbeam lands
+   on every mark.
 4. Say "This is the place", and watch a year of naps sweep across the floor.
 
 Each snapshot and each wrong answer is a clue, and so is the chart, which shows the homes that fit
@@ -25,6 +26,28 @@ The page is written in Stet, whose pages are experimental. It has been tried onl
     stet test           # runs the tests, some of them in Chromium
     stet prove          # proves the claims
     stet release        # writes the site to site/dist
+
+## Pinning
+
+Each marked snapshot shows how high the sun stood, going by the mark. In an open case, one mark at a
+time can be pinned, for free. A latitude and date *hold* the pin if the beam is 3 cm off the mark or
+less, with the window turned to the whole degree that aims it best. That's the degree that's fewest
+whole centimeters off, and of those the nearest to the mark's direction. The window stays turned
+that way, and the map and the year's dial shade out what doesn't hold.
+
+- **Turning the latitude** goes to the nearest that holds, the northern on a tie. The date goes to
+  the nearest run of days that hold, and in it to the one that's fewest whole centimeters off, the
+  nearest on a tie. Pinning is a turn to the present latitude, and is refused if nothing holds.
+- **Turning the date** goes to the nearest that holds. Dates are counted round the new year, and of
+  two that are equally near, the one ahead is taken.
+- **A step button or an arrow key** goes to the next setting that holds in its direction, or stays
+  if there's none. The date goes on round the new year, by either.
+- **The pin comes out** when the window is turned by hand, a home is taken from the chart, its mark
+  is moved or lost, or the case ends. That moves no dial, and putting the mark back doesn't put the
+  pin back. Otherwise it's saved with that cat's dials.
+
+The pin goes by its own mark alone, so it may pass through homes that are ruled out. While it's in,
+the widest gap to any mark shows beside the latitude.
 
 ## The rules that it keeps
 
