@@ -13,6 +13,7 @@ pub const depth = rows * tile
 pub const window_half_width = 50
 pub const window_sill = 45
 pub const window_top = 155
+pub const window_middle = F64(window_sill + window_top) / 2.0
 
 // A cat's middle can't be any closer to a wall than this.
 pub const elbow_room = 15
@@ -31,6 +32,13 @@ pub fn Spot.squared_distance(self, other: Spot) -> Int {
 }
 
 pub fn Spot.distance(self, other: Spot) -> F64 { F64(@squared_distance(other)).sqrt() }
+
+pub fn Spot.distance_from_window(self) -> F64 { @distance(Spot { x: 0, y: 0 }) }
+
+// How many degrees high the sun is when the middle of its beam is on this spot.
+pub fn Spot.sun_height(self) -> Int {
+  window_middle.atan2(@distance_from_window()).to_degrees().round().to_int_clamped()
+}
 
 // Whether the spot is on the floor, and at least `margin` from every wall.
 pub fn Spot.is_inside(self, margin: u8) -> Bool {
@@ -54,7 +62,7 @@ pub fn column_name(column: Int) -> Str { "ABCDEFGHIJ"[column..column + 1] }
 pub fn beam_at(home: Home, minute: Minute) -> Spot? {
   sun = sun_at(home, minute)
   if sun.up <= 0.0 { return none }
-  length = F64(window_sill + window_top) / 2.0 / sun.up
+  length = window_middle / sun.up
 
   Spot {
     x: try (-sun.right * length).round().to_int(low: -reach, high: reach),

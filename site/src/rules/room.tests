@@ -71,3 +71,8 @@ test "even under the midnight sun, no cat naps before the clock starts or after 
     expect nap_at(home, earliest) is none and nap_at(home, latest) is none
   }
 }
+
+test "the sun's height is read from a spot, to the nearest degree" {
+  spots = [(0, 0), (60, 80), (-60, 80), (0, 101), (0, 102), (200, 320)]
+  expect spots.map(((x, y)) => Spot { x, y }.sun_height()) == [90, 45, 45, 45, 44, 15]
+}

@@ -20,6 +20,7 @@
 
 .album { display: flex; flex-wrap: wrap; gap: 0.75rem; margin: 0; padding: 0; list-style: none }
 .album li { width: 8.4rem; margin: 0 }
+.album li:not(.blank) { border-radius: 3px; background: var(--paper); color: var(--ink); font-size: 0.8rem }
 .album li:nth-child(odd) { rotate: -1.2deg }
 .album li:nth-child(even) { rotate: 1deg }
 .album button {
@@ -30,11 +31,11 @@
   width: 100%;
   padding: 0.35rem;
   border-radius: 3px;
-  background: var(--paper);
-  color: var(--ink);
-  font-size: 0.8rem;
+  color: inherit;
+  font-size: inherit;
 }
-.album [aria-pressed="true"] { box-shadow: 0 0 0 2px var(--background), 0 0 0 4px var(--gold) }
+.height { padding: 0 0.35rem 0.35rem; line-height: 1.2 }
+.album li:has([aria-pressed="true"]) { box-shadow: 0 0 0 2px var(--background), 0 0 0 4px var(--gold) }
 .gap { color: #b3352a; font-weight: 600 }
 .gap.snug { color: #17753f }
 .blank {
@@ -51,5 +52,5 @@
   .clock { grid-template-columns: 4.2rem 1fr }
   .clock > button { grid-column: 1 / -1 }
   .album li { width: calc((100% - 1.5rem) / 3) }
-  .album button { font-size: 0.7rem }
+  .album li:not(.blank) { font-size: 0.7rem }
 }

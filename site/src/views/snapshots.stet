@@ -106,6 +106,7 @@ view Thumbnail(snapshot: Snapshot) {
       <b>{clock_text(snapshot.minute)}</b>" "
       <Fit snapshot={snapshot}/>
     </button>
+    if snapshot.mark is some(spot) { <p class="height">"Sun {spot.sun_height()}° high"</p> }
   </li>
 }
 

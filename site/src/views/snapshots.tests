@@ -109,6 +109,15 @@ test "a mark that misses the cat stays where it was put, until it's moved" {
   expect hex(floor_color(tab, "The model room", 100, 200)) != "#ff6f61"
 }
 
+test "each marked snapshot shows the sun's height, going by the mark and not the cat" {
+  tab = open_tab("/")
+  for minute in [0, 180] { mark_at(tab, minute) }
+  for minute in [400, -180] { ask_at(tab, minute) }
+  expect text_of(tab, ".height") == "Sun 53° high | Sun 35° high"
+  click_floor(tab, -20, 20)
+  expect text_of(tab, ".height") == "Sun 53° high | Sun 35° high | Sun 74° high"
+}
+
 test "there's no marking a wall, or a snapshot that has no cat" {
   tab = open_tab("/")
   ask_at(tab, 120)
