@@ -5,7 +5,7 @@ import ./room { Spot, beam_at }
 import ./sun { Home, Latitude, max_latitude }
 
 // A model whose cat is within this many centimeters of a mark is said to be on it.
-const snug = 3
+pub const snug = 3
 
 // A snapshot shows the floor at a slant, so the cat hides more of it than it lies on.
 const cat_radius = 45.0
