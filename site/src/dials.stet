@@ -1,20 +1,48 @@
-// The state of the model's three dials, which is kept for each cat.
+// The state of the model's three dials and its pin, which is kept for each cat.
 import storage
 import ./game
 import ./rules/calendar { Day }
 import ./rules/deal { CatNumber }
+import ./rules/fit { Mark }
+import ./rules/setting { Setting }
+import ./rules/sliding { Pin }
 import ./rules/sun { Bearing, Home, Latitude }
 
-const untouched = Home { latitude: 20, day: 354, facing: 150 }
+const untouched = Setting { latitude: 20, day: 354, facing: 150 }
 
-live saved = storage.slot("dials", Map<CatNumber, Home>())
-pub live home = @saved.value.get(game.number) else untouched
+live saved = storage.slot("dials", Map<CatNumber, Setting>())
+live setting = @saved.value.get(game.number) else untouched
+pub live home = @setting.home()
+pub live pinned = @setting.pin_in(game.case)
+live pin = @pinned.map(mark => Pin(mark))
 
-pub fn set(model: Home) {
+fn save(model: Home, mark: Mark?) {
   number = game.number
-  @saved.change(models => models[number] = model)
+  @saved.change(settings => settings[number] = Setting(model, mark))
 }
 
-pub fn set_latitude(latitude: Latitude) { set(Home { ..@home, latitude }) }
-pub fn set_day(day: Day) { set(Home { ..@home, day }) }
+// This takes the pin out.
+pub fn set(model: Home) { save(model, none) }
+
+// This leaves the pin in, and the dials too if they have nowhere to go.
+fn slide(model: Home?) { save(model else return, @pinned) }
+
+pub fn set_latitude(latitude: Latitude) {
+  held = @pin else return set(Home { ..@home, latitude })
+  slide(held.turn_latitude(@home, latitude))
+}
+
+pub fn set_day(day: Day) {
+  held = @pin else return set(Home { ..@home, day })
+  slide(held.turn_day(@home, day))
+}
+
 pub fn set_facing(facing: Bearing) { set(Home { ..@home, facing }) }
+
+// Returns false, and changes nothing, if nothing holds the mark.
+pub fn pin_mark(mark: Mark) -> Bool {
+  save(Pin(mark).turn_latitude(@home, @home.latitude) else return false, mark)
+  true
+}
+
+pub fn unpin() { set(@home) }

@@ -10,7 +10,7 @@ pub fn ask_at(tab: BrowserTab, minute: Int) {
   tab.click("Ask for a snapshot")
 }
 
-pub fn album(tab: BrowserTab) -> List<Text> { tab.texts(css(".album button")) }
+pub fn album(tab: BrowserTab) -> List<Text> { tab.texts(css(".album .thumbnail")) }
 
 // Where a spot on the floor is shown, in pixels from the corner of a room's picture.
 pub fn pixel_of(tab: BrowserTab, picture: Str, x: Int, y: Int) -> Point {
@@ -62,4 +62,13 @@ pub fn miss_olive(tab: BrowserTab) {
   tab.click("This is the place")
   expect text_of(tab, ".advice").starts_with("Nobody home!")
   expect text_of(tab, ".clues") == "Clues used 4"
+}
+
+pub fn dials_of(tab: BrowserTab) -> Text { text_of(tab, ".dial .reading b") }
+pub fn pinned_in(tab: BrowserTab) -> Text { text_of(tab, ".album .pinned b") }
+
+// This leaves the dials at 20°N on 3 February, facing 187°.
+pub fn pin_miso(tab: BrowserTab) {
+  for minute in [0, 180] { mark_at(tab, minute) }
+  tab.click("Pin 12:00")
 }

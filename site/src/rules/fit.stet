@@ -1,4 +1,5 @@
 // How well a model fits the player's marks. Nothing here can see the real home.
+import json { Json }
 import ./calendar { Day, Minute, days_in_year, june_solstice }
 import ./case { Snapshot }
 import ./room { Spot, beam_at }
@@ -10,7 +11,7 @@ pub const snug = 3
 // A snapshot shows the floor at a slant, so the cat hides more of it than it lies on.
 const cat_radius = 45.0
 
-pub data Mark { minute: Minute, spot: Spot }
+pub data Mark is Json { minute: Minute, spot: Spot }
 
 pub fn marks_of(snapshots: [Snapshot]) -> List<Mark> {
   claim result.size == snapshots.count(snapshot => snapshot.mark is not none)

@@ -18,12 +18,12 @@
 
 .clock { display: grid; grid-template-columns: 4.2rem 1fr auto; align-items: center; gap: 0.5rem }
 
-.album { display: flex; flex-wrap: wrap; gap: 0.75rem; margin: 0; padding: 0; list-style: none }
+.album { display: flex; flex-wrap: wrap; align-items: start; gap: 0.75rem; margin: 0; padding: 0; list-style: none }
 .album li { width: 8.4rem; margin: 0 }
 .album li:not(.blank) { border-radius: 3px; background: var(--paper); color: var(--ink); font-size: 0.8rem }
 .album li:nth-child(odd) { rotate: -1.2deg }
 .album li:nth-child(even) { rotate: 1deg }
-.album button {
+.thumbnail {
   display: flex;
   flex-wrap: wrap;
   justify-content: space-between;
@@ -35,6 +35,22 @@
   font-size: inherit;
 }
 .height { padding: 0 0.35rem 0.35rem; line-height: 1.2 }
+.pin {
+  display: flex;
+  align-items: center;
+  justify-content: center;
+  gap: 0.3rem;
+  width: 100%;
+  min-height: 1.9rem;
+  border-radius: 0 0 3px 3px;
+  background: #3a24181c;
+  color: inherit;
+  font-size: inherit;
+  font-weight: 600;
+}
+.pin:hover { background: #3a241838 }
+.album li.pinned { background: var(--gold) }
+.pinned .pin { background: var(--ink); color: var(--gold) }
 .album li:has([aria-pressed="true"]) { box-shadow: 0 0 0 2px var(--background), 0 0 0 4px var(--gold) }
 .gap { color: #b3352a; font-weight: 600 }
 .gap.snug { color: #17753f }

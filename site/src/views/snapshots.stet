@@ -1,5 +1,6 @@
 // The half of the page where the player asks for snapshots and looks at them.
 import icons { Icon }
+import widgets/toasts
 import ../art/camera { spot_under }
 import ../art/photo { Photo, paint_photo }
 import ../art/postcard { paint_postcard }
@@ -91,9 +92,9 @@ view Clock() {
 }
 
 view Thumbnail(snapshot: Snapshot) {
-  <li>
+  <li class.pinned={dials.pinned?.minute == snapshot.minute}>
     <button
-      class="plain"
+      class="plain thumbnail"
       aria-pressed={game.snapshot?.minute == snapshot.minute}
       on.click={game.show_snapshot(snapshot.minute)}
     >
@@ -106,8 +107,29 @@ view Thumbnail(snapshot: Snapshot) {
       <b>{clock_text(snapshot.minute)}</b>" "
       <Fit snapshot={snapshot}/>
     </button>
-    if snapshot.mark is some(spot) { <p class="height">"Sun {spot.sun_height()}° high"</p> }
+    if snapshot.mark is some(spot) {
+      <p class="height">"Sun {spot.sun_height()}° high"</p>
+      <PinButton mark={Mark { minute: snapshot.minute, spot }}/>
+    }
   </li>
+}
+
+view PinButton(mark: Mark) {
+  live is_pinned = dials.pinned == mark
+  live verb = if @is_pinned { "Unpin" } else { "Pin" }
+
+  fn toggle() {
+    if @is_pinned { return dials.unpin() }
+    if dials.pin_mark(mark) { return }
+    toasts.show(
+      "Your {clock_text(mark.minute)} mark can't be pinned, since no latitude and date put the "
+        + "sunbeam there at that time. Is it on the cat?"
+    )
+  }
+
+  <button class="plain pin" aria-label="{@verb} {clock_text(mark.minute)}" on.click={toggle()}>
+    <Icon name={icons.pin}/>{@verb}
+  </button>
 }
 
 view Fit(snapshot: Snapshot) {

@@ -1,0 +1,39 @@
+// What's saved of one cat's model. The pin is saved with the dials, so no tab sees one without the
+// other.
+import json { Json }
+import ./calendar { Day }
+import ./case { Case, Snapshot }
+import ./fit { Mark, gap }
+import ./pin { aimed }
+import ./sun { Bearing, Home, Latitude }
+
+// This has a Home's fields and not a Home, since that's how dials were saved before there were
+// pins.
+pub data Setting is Json { latitude: Latitude, day: Day, facing: Bearing, pin: Mark? = none }
+
+pub fn Setting.new(home: Home, pin: Mark?) -> Setting {
+  claim result.home() == home and result.pin == pin
+
+  Setting { latitude: home.latitude, day: home.day, facing: home.facing, pin }
+}
+
+pub fn Setting.home(self) -> Home { Home { latitude: @latitude, day: @day, facing: @facing } }
+
+// The mark that shows as pinned. A case is saved apart from its dials, and another tab may have
+// changed either, so the saved pin isn't taken on trust.
+pub fn Setting.pin_in(self, case: Case) -> Mark? {
+  claim result is none or result == @pin
+  claim if result is some(it) {
+    case.is_open()
+      and gap(@home(), it) is some(off)
+      and off <= 3
+      and any snapshot in case.snapshots {
+        snapshot.minute == it.minute and snapshot.mark == it.spot
+      }
+  }
+
+  mark = try @pin
+  is_marked = case.snapshots.has(Snapshot { minute: mark.minute, mark: mark.spot })
+  is_aimed = aimed(mark, @latitude, @day)?.home == @home()
+  if case.is_open() and is_marked and is_aimed { mark } else { none }
+}
