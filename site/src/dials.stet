@@ -16,6 +16,20 @@ pub live home = @setting.home()
 pub live pinned = @setting.pin_in(game.case)
 live pin = @pinned.map(mark => Pin(mark))
 
+// A pin stops showing as soon as its mark goes. This keeps it from returning if the mark does.
+task forget_lost_pin {
+  restart on game.case
+
+  lost = @setting.pin else return
+  if @pinned is not none { return }
+  number = game.number
+
+  // Another tab may have turned the dials or pinned another mark since this one last heard.
+  @saved.change(settings => {
+    if edit settings.get(number) is some(it) and it.pin == lost { it.pin = none }
+  })
+}
+
 fn save(model: Home, mark: Mark?) {
   number = game.number
   @saved.change(settings => settings[number] = Setting(model, mark))

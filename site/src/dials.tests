@@ -1,3 +1,4 @@
+import random
 import test_tabs { css, open_blank_tab, open_tab, role }
 import ./helpers {
   album, ask_at, click_floor, dials_of, mark_at, pin_miso, pinned_in, set_dials, text_of,
@@ -119,4 +120,96 @@ test "dials that were saved before there were pins are read, and kept beside a p
   pin_miso(tab)
   tab.visit("/?cat=3")
   expect dials_of(tab) == "67°N | 10 September | 230° SW"
+}
+
+test "a pin doesn't come back with its mark, whichever tab moved it" {
+  (first, second) = (open_tab("/?cat=1"), open_tab("/?cat=1"))
+  mark_at(first, 0)
+  first.click("Pin 12:00")
+  expect pinned_in(second) == "12:00"
+  click_floor(second, 100, 200)
+  expect pinned_in(first) == "" and dials_of(first) == "20°N | 3 February | 187° S"
+  first.click("Mark the cat")
+  expect pinned_in(first) == "" and pinned_in(second) == ""
+}
+
+test "a pin that's lost with its case doesn't come back when the same mark is made" {
+  tab = open_tab("/")
+  pin_miso(tab)
+  tab.store(:local, "cases", each(`{oops`, `{"cases":[]}`), is_heard: false)
+  tab.reload()
+  mark_at(tab, 0)
+  expect pinned_in(tab) == "" and dials_of(tab) == "20°N | 3 February | 187° S"
+}
+
+test "a saved pin doesn't show if the dials are off it, or it isn't one of the marks" {
+  (good, bad) =
+    each((`"facing":187`, `"facing":188`), (`"latitude":20`, `"latitude":40`), (`"x":9`, `"x":8`))
+  tab = open_tab("/")
+  pin_miso(tab)
+  text = tab.stored(:local, "dials") else panic("nothing was saved")
+  tab.store(:local, "dials", text.replace(good, bad))
+  expect pinned_in(tab) == ""
+}
+
+test "a tab that slept through another's turn of the window keeps its dials and its pin together" {
+  tab = open_tab("/")
+  pin_miso(tab)
+  tab.store(:local, "dials", `[[1,{"latitude":0,"day":0,"facing":0}]]`, is_heard: false)
+  tab.type("Latitude", "39")
+  tab.reload()
+  expect dials_of(tab) == "39°N | 28 March | 187° S" and pinned_in(tab) == "12:00"
+}
+
+test "a mark can be pinned when the browser won't save" {
+  tab = open_tab("/")
+  tab.set_storage_full(true)
+  pin_miso(tab)
+  tab.type("Latitude", "39")
+  expect dials_of(tab) == "39°N | 28 March | 187° S" and pinned_in(tab) == "12:00"
+}
+
+type Act =
+  | pin_noon
+  | pin_afternoon
+  | set_latitude
+  | set_day
+  | north
+  | earlier
+  | turn_window
+  | reload
+
+// Generated lists of acts would take minutes, since each run opens two tabs in Chromium.
+test "whatever two tabs do by turns, they show the same pin, and it's 3 cm off or less" {
+  set_time_limit(120s)
+  var rng = random.new(each(1, 2, 3))
+  tabs = [open_tab("/?cat=1"), open_tab("/?cat=1")]
+  pin_miso(tabs[0])
+  var expected = "12:00"
+  for _ in 0..40 {
+    tab = tabs[rng.below(2)]
+    act = Act.all[rng.below(Act.all.size)]
+    match act {
+      :pin_noon | :pin_afternoon => {
+        time = if act is :pin_noon { "12:00" } else { "15:00" }
+        tab.click(if expected == time { "Unpin {time}" } else { "Pin {time}" })
+        expected = if expected == time { "" } else { time }
+      }
+      :set_latitude => tab.type("Latitude", "{rng.below(141) - 70}")
+      :set_day => tab.type("Date", "{rng.below(365)}")
+      :north => tab.click("A degree north")
+      :earlier => tab.click("A day earlier")
+      :turn_window => {
+        tab.click("Turn right")
+        expected = ""
+      }
+      :reload => tab.reload()
+    }
+
+    for shown in tabs {
+      expect pinned_in(shown) == expected and text_of(shown, ".clues") == "Clues used 2"
+      expect expected == ""
+        or text_of(shown, ".pinned .gap") is "0 cm off" | "1 cm off" | "2 cm off" | "3 cm off"
+    }
+  }
 }
