@@ -5,7 +5,7 @@ import ./rules/calendar { Day }
 import ./rules/deal { CatNumber }
 import ./rules/fit { Mark }
 import ./rules/setting { Setting }
-import ./rules/sliding { Pin }
+import ./rules/sliding { Pin, Step }
 import ./rules/sun { Bearing, Home, Latitude }
 
 const untouched = Setting { latitude: 20, day: 354, facing: 150 }
@@ -50,6 +50,9 @@ pub fn set_day(day: Day) {
   held = @pin else return set(Home { ..@home, day })
   slide(held.turn_day(@home, day))
 }
+
+pub fn step_latitude(step: Step) { slide((@pin else return).step_latitude(@home, step)) }
+pub fn step_day(step: Step) { slide((@pin else return).step_day(@home, step)) }
 
 pub fn set_facing(facing: Bearing) { set(Home { ..@home, facing }) }
 

@@ -38,7 +38,9 @@ view LatitudeDial() {
       high={max_latitude}
       less="A degree south"
       more="A degree north"
+      has_gaps={dials.pinned is not none}
       on.set={dials.set_latitude(value)}
+      on.step={dials.step_latitude(value)}
     />
   </div>
 }
@@ -60,7 +62,9 @@ view DateDial() {
       less="A day earlier"
       more="A day later"
       wraps={true}
+      has_gaps={dials.pinned is not none}
       on.set={dials.set_day(value)}
+      on.step={dials.step_day(value)}
     />
   </div>
 }

@@ -1,5 +1,5 @@
 import test_tabs { BrowserTab, css, open_tab }
-import ../helpers { ask_at, floor_color, hex, set_dials }
+import ../helpers { ask_at, dials_of, floor_color, hex, pin_miso, pinned_in, set_dials }
 
 with test_tabs
 
@@ -95,4 +95,97 @@ test "each dial's knob is drawn at its setting" {
 
   // At 40°S, the noon sun is at the top of the compass.
   expect dial_color(tab, "window", 0.5, 0.07) == "#ffcf6b"
+}
+
+test "with a pin in, the latitude skips those that don't hold, and stops at the last" {
+  tab = open_tab("/")
+  pin_miso(tab)
+  tab.type("Latitude", "0")
+  expect dials_of(tab) == "12°N | 24 December | 187° S"
+  tab.click("A degree south")
+  expect dials_of(tab) == "12°S | 18 June | 7° N"
+  tab.type("Latitude", "70")
+  expect dials_of(tab) == "61°N | 18 June | 187° S"
+  tab.click("A degree north")
+  expect dials_of(tab) == "61°N | 18 June | 187° S"
+
+  // A step with nowhere to go isn't a turn, so the date doesn't follow.
+  tab.click("A day earlier")
+  before = dials_of(tab)
+  tab.click("A degree north")
+  expect dials_of(tab) == before and before.starts_with("61°N | 17 June")
+}
+
+test "with a pin in, the date skips those that don't hold, until the window is turned by hand" {
+  tab = open_tab("/")
+  pin_miso(tab)
+  tab.type("Latitude", "39")
+  tab.type("Date", "200")
+  expect dials_of(tab) == "39°N | 12 September | 187° S"
+  tab.click("A day earlier")
+  expect dials_of(tab) == "39°N | 30 March | 187° S" and pinned_in(tab) == "12:00"
+  tab.click("Turn right")
+  expect dials_of(tab) == "39°N | 30 March | 188° S" and pinned_in(tab) == ""
+  tab.click("A day later")
+  expect dials_of(tab) == "39°N | 31 March | 188° S"
+}
+
+test "with a pin in, each arrow key takes one step, across a gap or the new year" {
+  (less, more) = each(("left", "right"), ("down", "up"), ("shift+left", "shift+right"))
+  tab = open_tab("/")
+  tab.resize(1280, 800)
+  pin_miso(tab)
+  tab.type("Date", "29")
+  for (dial, key, setting) in [
+    ("Date", less, "313"),
+    ("Date", less, "312"),
+    ("Date", more, "313"),
+    ("Date", more, "29"),
+    ("Latitude", more, "21"),
+  ] {
+    tab.press_in(dial, key)
+    expect tab.value(dial) == setting
+  }
+
+  tab.type("Latitude", "13")
+  for (key, setting) in [(less, "12"), (less, "-12"), (less, "-13"), (more, "-12"), (more, "12")] {
+    tab.press_in("Latitude", key)
+    expect tab.value("Latitude") == setting
+  }
+
+  tab.press_in("Window direction", more)
+  tab.press_in("Latitude", less)
+  expect pinned_in(tab) == "" and tab.value("Latitude") == "11"
+}
+
+test "with a pin in, a slider that's dragged too far is left at the dial's setting" {
+  tab = open_tab("/")
+  pin_miso(tab)
+  width = tab.bounding_box("Latitude").width
+  tab.point_at("Latitude", width * 0.7, 8.0)
+  tab.pointer_down()
+  for share in [0.8, 0.95, 0.97, 1.0] { tab.point_at("Latitude", width * share, 8.0) }
+  expect tab.value("Latitude") == "61"
+  tab.pointer_up()
+  expect tab.value("Latitude") == "61" and reading(tab, "latitude") == "Latitude 61°N"
+}
+
+test "a drag on the map or the year keeps the pin in, and a touch on the compass takes it out" {
+  tab = open_tab("/")
+  pin_miso(tab)
+  point_at_dial(tab, "date", 0.5, 0.1)
+  tab.pointer_down()
+  point_at_dial(tab, "date", 0.1, 0.5)
+  tab.pointer_up()
+  expect dials_of(tab).starts_with("20°N | 2 November")
+
+  point_at_dial(tab, "latitude", 0.5, 0.25)
+  tab.pointer_down()
+  for down in [0.4, 0.49, 0.6, 1.3] { point_at_dial(tab, "latitude", 0.5, down) }
+  tab.pointer_up()
+  expect reading(tab, "latitude") == "Latitude 61°S" and pinned_in(tab) == "12:00"
+
+  point_at_dial(tab, "window", 0.9, 0.5)
+  tab.pointer_down()
+  expect pinned_in(tab) == ""
 }

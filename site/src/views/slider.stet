@@ -1,7 +1,9 @@
 import icons { Icon }
+import ../rules/sliding { Step }
 
 // A slider with a button at each end for single steps. On one that `wraps`, as a year or a compass
-// does, the buttons go on round past the ends.
+// does, the buttons go on round past the ends. One that `has_gaps` can't rest at every setting, so
+// it leaves the buttons' steps and the arrow keys' to `on.step`.
 pub view Slider(
   label: Str,
   reading: Str,
@@ -11,15 +13,29 @@ pub view Slider(
   less: Str,
   more: Str,
   wraps: Bool = false,
+  has_gaps: Bool = false,
   on.set: Int,
+  on.step: Step,
 ) {
-  fn step(by: Int) {
-    next = setting + by
+  fn step(way: Step) {
+    if has_gaps { return on.step(way) }
+    next = setting + way.sign
     on.set(if wraps { low + (next - low).floor_mod(high - low + 1) } else { next.clamp(low, high) })
   }
 
+  fn press(event: KeyEvent) {
+    if not has_gaps or event.alt or event.ctrl or event.meta { return }
+    match event.key {
+      "ArrowLeft" | "ArrowDown" => step(:back)
+      "ArrowRight" | "ArrowUp" => step(:forward)
+      else => return
+    }
+
+    event.prevent_default()
+  }
+
   <div class="slider">
-    <button class="ghost icon small" aria-label={less} on.click={step(-1)}>
+    <button class="ghost icon small" aria-label={less} on.click={step(:back)}>
       <Icon name={icons.minus}/>
     </button>
     <input
@@ -30,8 +46,9 @@ pub view Slider(
       max={high}
       value={setting}
       on.input={on.set(value)}
+      on.keydown={press(event)}
     />
-    <button class="ghost icon small" aria-label={more} on.click={step(1)}>
+    <button class="ghost icon small" aria-label={more} on.click={step(:forward)}>
       <Icon name={icons.plus}/>
     </button>
   </div>
