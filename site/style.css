@@ -62,7 +62,7 @@ main :is(button, input) { scroll-margin-bottom: 9rem }
 
 .reading { line-height: 1.2; white-space: nowrap }
 .reading small { display: block; color: var(--muted-foreground); font-size: 0.75rem }
-.reading b { font: 700 1.25rem / 1.2 var(--font-heading); font-variant-numeric: lining-nums tabular-nums }
+.reading :is(b, strong) { font: 700 1.25rem / 1.2 var(--font-heading); font-variant-numeric: lining-nums tabular-nums }
 
 dialog.roomy { width: 42rem }
 dialog.roomy[open] { display: grid; gap: 0.9rem; grid-auto-rows: max-content }

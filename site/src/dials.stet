@@ -4,6 +4,7 @@ import ./game
 import ./rules/calendar { Day }
 import ./rules/deal { CatNumber }
 import ./rules/fit { Mark }
+import ./rules/pin { holding_days }
 import ./rules/setting { Setting }
 import ./rules/sliding { Pin, Step }
 import ./rules/sun { Bearing, Home, Latitude }
@@ -15,6 +16,10 @@ live setting = @saved.value.get(game.number) else untouched
 pub live home = @setting.home()
 pub live pinned = @setting.pin_in(game.case)
 live pin = @pinned.map(mark => Pin(mark))
+
+// The settings that hold the pin. They're none while there's no pin.
+pub live latitudes = @pin?.latitudes
+pub live days = @pinned.map(mark => holding_days(mark, @home.latitude))
 
 // A pin stops showing as soon as its mark goes. This keeps it from returning if the mark does.
 task forget_lost_pin {

@@ -20,6 +20,7 @@ pub const coral = "#ff6f61"
 pub const chalk = "#eaf4ff"
 pub const faint_chalk = "#9dbbdc"
 pub const blueprint = "#17365d"
+pub const shading = "#0c0a10b8"
 
 pub fn trace_line(pen: Pen, points: [Point]) {
   pen.begin_path()

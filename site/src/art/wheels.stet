@@ -5,11 +5,13 @@ import ../rules/calendar { Day, Minute, date_of, days_in_year, twin_day }
 import ../rules/sun { Bearing, Home, sun_at }
 import ../rules/words { Season, season_of }
 import ./pen {
-  Pen, Point, blueprint, chalk, dot, faint_chalk, fill_shape, gold, label, line, ring, stroke,
+  Pen, Point, blueprint, chalk, dot, faint_chalk, fill_shape, gold, label, line, ring, shading, stroke,
 }
 
 pub const size = 140.0
 const hub = Point(size / 2.0, size / 2.0)
+const all_days: List<Day> = List.filled_by(days_in_year, day => day)
+const mid_months = all_days.filter(day => date_of(day).day == 16)
 
 pub table season_color(season: Season) -> Str {
   :winter => "#8ec9f5"
@@ -29,16 +31,40 @@ pub fn bearing_at(point: Point) -> Bearing { step_at(point, 360) }
 
 fn angle_of(day: Int) -> F64 { F64(day) * 360.0 / F64(days_in_year) }
 
-pub fn paint_year_wheel(pen: Pen, home: Home) {
+// The days' slices are filled as one shape, so that no seams show between them.
+fn fill_days(pen: Pen, days: [Day], color: Str) {
+  pen.begin_path()
+  for day in days {
+    pen.move_to(hub.x, hub.y)
+    for edge in [angle_of(day) - angle_of(1) / 2.0, angle_of(day) + angle_of(1) / 2.0] {
+      corner = hub.toward(edge, 69.0)
+      pen.line_to(corner.x, corner.y)
+    }
+  }
+
+  pen.fill_style = color
+  pen.fill()
+}
+
+// `holding` is none if there's no pinned mark.
+pub fn paint_year_wheel(pen: Pen, home: Home, holding: List<Day>?) {
   dot(pen, hub, 69.0, blueprint)
-  for day in 0..days_in_year {
-    date = date_of(day)
-    if date.day != 16 { continue }
+
+  // A run may be only a day or two wide, so it's lit as well as left out of the shade.
+  if holding is some(days) { fill_days(pen, days, "#5b93d4") }
+  for day in mid_months {
     pen.begin_path()
     middle = (angle_of(day) - 90.0).to_radians()
     pen.arc(hub.x, hub.y, 60, middle - 0.19, middle + 0.19)
     stroke(pen, season_color(season_of(Home { ..home, day })), 5.0)
-    initial = time.month_names[date.month - 1][..1]
+  }
+
+  if holding is some(days) {
+    fill_days(pen, all_days.filter(day => not days.has(day)), shading)
+  }
+
+  for day in mid_months {
+    initial = time.month_names[date_of(day).month - 1][..1]
     label(pen, initial, hub.toward(angle_of(day), 46.0), 11, faint_chalk)
   }
 

@@ -2,11 +2,11 @@
 import browser
 import ../rules/cities { City }
 import ../rules/sun { Home, Latitude, declination, max_latitude }
-import ./pen { Pen, Point, blueprint, chalk, coral, dot, fill_shape, gold, label, line, stroke }
+import ./pen { Pen, Point, blueprint, chalk, coral, dot, fill_shape, gold, label, line, shading, stroke }
 
 pub const width = 294.0
 pub const height = 140.0
-const top_latitude = 80.0
+const top_latitude = 80
 
 // Each line is a rough sketch of a coast: a name, and then pairs of longitude and latitude.
 const sketches: Str = embed "coasts.txt"
@@ -21,11 +21,11 @@ fn read_corner(pair: Str) -> Point {
 }
 
 fn on_map(longitude: F64, latitude: F64) -> Point {
-  Point(width * (0.5 + longitude / 360.0), height * (1.0 - latitude / top_latitude) / 2.0)
+  Point(width * (0.5 + longitude / 360.0), height * (1.0 - latitude / F64(top_latitude)) / 2.0)
 }
 
 pub fn latitude_at(point: Point) -> Latitude {
-  degrees = top_latitude * (1.0 - 2.0 * point.y / height)
+  degrees = F64(top_latitude) * (1.0 - 2.0 * point.y / height)
   degrees.round().to_int_clamped(low: -max_latitude, high: max_latitude)
 }
 
@@ -38,9 +38,22 @@ pub fn paint_world(pen: Pen) {
   line(pen, parallel(0.0), "#ffffff30", 0.6)
 }
 
-// The dashed line is where the sun is overhead at noon.
-pub fn paint_latitude(pen: Pen, home: Home, city: City) {
+// The bands are filled as one shape, so that no seams show between them.
+fn shade_other_latitudes(pen: Pen, holding: [Latitude]) {
+  pen.begin_path()
+  for latitude in -top_latitude..=top_latitude {
+    if holding.any(it => it == latitude) { continue }
+    pen.rect(0, on_map(0.0, F64(latitude) + 0.5).y, width, height / F64(2 * top_latitude))
+  }
+
+  pen.fill_style = shading
+  pen.fill()
+}
+
+// The dashed line is where the sun is overhead at noon. `holding` is none if there's no pinned mark.
+pub fn paint_latitude(pen: Pen, home: Home, city: City, holding: List<Latitude>?) {
   paint_world(pen)
+  if holding is some(latitudes) { shade_other_latitudes(pen, latitudes) }
   overhead = declination(home.day)
   pen.set_line_dash([2, 4])
   line(pen, parallel(overhead), gold, 1.0)

@@ -6,6 +6,7 @@ import ../dials
 import ../game
 import ../rules/calendar { date_text, days_in_year }
 import ../rules/cities { nearest_city }
+import ../rules/fit { is_snug, widest_gap }
 import ../rules/sun { max_latitude }
 import ../rules/words { bearing_text, latitude_text, season_of }
 import ./picture { Picture, pointer_in }
@@ -24,10 +25,13 @@ view LatitudeDial() {
   live city = if game.case.is_open() { nearest_city(dials.home.latitude) } else { game.puzzle.city }
 
   <div class="dial latitude">
-    <p class="reading"><small>"Latitude"</small>" "<b>{@reading}</b></p>
+    <div class="readings">
+      <p class="reading"><small>"Latitude"</small>" "<b>{@reading}</b></p>
+      if dials.pinned is not none { <WidestGap/> }
+    </div>
     <Face
       width={world.width}
-      on.paint={paint_latitude(value, dials.home, @city)}
+      on.paint={paint_latitude(value, dials.home, @city, dials.latitudes)}
       on.turn={dials.set_latitude(latitude_at(value))}
     />
     <Slider
@@ -45,6 +49,16 @@ view LatitudeDial() {
   </div>
 }
 
+// The album has each mark's gap, but it's often off a phone's screen.
+view WidestGap() {
+  <p class="reading widest" class.snug={is_snug(dials.home, game.marks)}>
+    <small>"Widest gap"</small>" "
+    <strong>
+      if widest_gap(dials.home, game.marks) is some(length) { "{length} cm" } else { "far off" }
+    </strong>
+  </p>
+}
+
 view DateDial() {
   live reading = date_text(dials.home.day)
 
@@ -52,7 +66,10 @@ view DateDial() {
     <p class="reading">
       <small>"Date, in {season_of(dials.home).name}"</small>" "<b>{@reading}</b>
     </p>
-    <Face on.paint={paint_year_wheel(value, dials.home)} on.turn={dials.set_day(day_at(value))}/>
+    <Face
+      on.paint={paint_year_wheel(value, dials.home, dials.days)}
+      on.turn={dials.set_day(day_at(value))}
+    />
     <Slider
       label="Date"
       reading={@reading}
@@ -107,7 +124,7 @@ view Face(width: F64 = wheels.size, on.paint: Pen, on.turn: Point) {
     on.pointercancel={@held_by = none}
   >
     <Picture
-      scene={(dials.home, game.minute, game.case.is_open())}
+      scene={(dials.home, dials.pinned, game.minute, game.case.is_open())}
       width={width}
       height={wheels.size}
       sharpness={3.0}

@@ -1,5 +1,8 @@
 import test_tabs { BrowserTab, css, open_tab }
-import ../helpers { ask_at, dials_of, floor_color, hex, pin_miso, pinned_in, set_dials }
+import ../art/pen { Point }
+import ../helpers {
+  ask_at, click_floor, dials_of, floor_color, hex, mark_at, pin_miso, pinned_in, set_dials, text_of,
+}
 
 with test_tabs
 
@@ -167,7 +170,7 @@ test "with a pin in, a slider that's dragged too far is left at the dial's setti
   for share in [0.8, 0.95, 0.97, 1.0] { tab.point_at("Latitude", width * share, 8.0) }
   expect tab.value("Latitude") == "61"
   tab.pointer_up()
-  expect tab.value("Latitude") == "61" and reading(tab, "latitude") == "Latitude 61°N"
+  expect tab.value("Latitude") == "61" and text_of(tab, ".latitude b") == "61°N"
 }
 
 test "a drag on the map or the year keeps the pin in, and a touch on the compass takes it out" {
@@ -183,9 +186,56 @@ test "a drag on the map or the year keeps the pin in, and a touch on the compass
   tab.pointer_down()
   for down in [0.4, 0.49, 0.6, 1.3] { point_at_dial(tab, "latitude", 0.5, down) }
   tab.pointer_up()
-  expect reading(tab, "latitude") == "Latitude 61°S" and pinned_in(tab) == "12:00"
+  expect text_of(tab, ".latitude b") == "61°S" and pinned_in(tab) == "12:00"
 
   point_at_dial(tab, "window", 0.9, 0.5)
   tab.pointer_down()
   expect pinned_in(tab) == ""
+}
+
+test "the widest gap shows beside the latitude, for as long as a mark is pinned" {
+  tab = open_tab("/")
+  pin_miso(tab)
+  expect text_of(tab, ".latitude .reading") == "Latitude 20°N | Widest gap 22 cm"
+  expect tab.count(css(".widest.snug")) == 0
+  tab.type("Latitude", "39")
+  expect text_of(tab, ".widest.snug") == "Widest gap 0 cm"
+  tab.click("Unpin 12:00")
+  expect text_of(tab, ".latitude .reading") == "Latitude 39°N"
+}
+
+test "the widest gap is far off if the model's sun is down at another mark's time" {
+  tab = open_tab("/?cat=2")
+  for minute in [280, 120] { mark_at(tab, minute) }
+  click_floor(tab, 0, 300)
+  tab.click("Pin 14:00")
+  expect text_of(tab, ".widest") == "Widest gap far off"
+}
+
+// The point is in the picture's own units, of which a degree or a day takes about one.
+fn is_shaded(tab: BrowserTab, dial: Str, point: Point) -> Bool {
+  scale = tab.bounding_box(css(".{dial} .face")).height / 140.0
+  tab.color_at(css(".{dial} canvas"), point.x * scale, point.y * scale).b < 70
+}
+
+fn lit_latitudes(tab: BrowserTab, among: [Int]) -> List<Int> {
+  among.filter(it => not is_shaded(tab, "latitude", Point(60.0, 70.0 - F64(it) * 0.875)))
+}
+
+fn lit_days(tab: BrowserTab, among: [Int]) -> List<Int> {
+  hub = Point(70.0, 70.0)
+  among.filter(it => not is_shaded(tab, "date", hub.toward(F64(it) * 360.0 / 365.0, 68.0)))
+}
+
+test "the map and the year shade out just what doesn't hold the pin, until it comes out" {
+  tab = open_tab("/")
+  pin_miso(tab)
+  latitudes = [-75, -62, -61, -12, -11, 3, 11, 12, 40, 61, 62]
+  expect lit_latitudes(tab, latitudes) == [-61, -12, 12, 40, 61]
+  days = [28, 29, 37, 38, 171, 256, 304, 305, 313, 314]
+  expect lit_days(tab, days) == [29, 37, 305, 313]
+  tab.type("Latitude", "39")
+  expect lit_days(tab, days) == [256]
+  tab.click("Unpin 12:00")
+  expect lit_latitudes(tab, latitudes) == latitudes and lit_days(tab, days) == days
 }
