@@ -5,6 +5,7 @@ import ../rules/fit { Mark, is_snug }
 import ../rules/room { beam_at }
 import ../rules/sun { Home }
 import ./camera { on_floor }
+import ./labels { TimeLabel }
 import ./pen { Pen, Point, coral, label, line, ring }
 
 const mint = "#7ff0b0"
@@ -19,20 +20,30 @@ pub fn paint_mark(pen: Pen, mark: Mark, color: Str = coral) {
   }
 }
 
-pub fn paint_mark_time(pen: Pen, mark: Mark, color: Str = "#ffffff") {
-  label(
-    pen,
-    clock_text(mark.minute),
-    on_floor(mark.spot) - Point(0.0, 23.0),
-    14,
-    color,
-    halo: shadow,
-  )
+pub fn paint_times(pen: Pen, times: [TimeLabel], color_of: fn(Mark) -> Text) {
+  // A time that isn't next to its mark has a line to it, which passes under the other times.
+  for time in times {
+    cross = on_floor(time.mark.spot)
+    offset = time.box.middle - cross
+    length = offset.x.hypot(offset.y)
+    if length < 30.0 { continue }
+    ends = [cross + offset * (9.0 / length), time.box.middle - offset * (9.0 / length)]
+    line(pen, ends, shadow, 3.5)
+    line(pen, ends, color_of(time.mark), 1.2)
+  }
+
+  for time in times {
+    label(pen, clock_text(time.mark.minute), time.box.middle, 14, color_of(time.mark), halo: shadow)
+  }
+}
+
+pub fn color_of_fit(model: Home, mark: Mark) -> Text {
+  if is_snug(model, [mark]) { mint } else { coral }
 }
 
 // A ring shows where the model's beam is at the mark's time, and a leash ties it to the mark.
 pub fn paint_comparison(pen: Pen, model: Home, mark: Mark) {
-  color = if is_snug(model, [mark]) { mint } else { coral }
+  color = color_of_fit(model, mark)
   if beam_at(model, mark.minute) is some(beam) {
     end = on_floor(beam.nearest_on_floor())
     pen.set_line_dash([3, 6])
@@ -45,5 +56,4 @@ pub fn paint_comparison(pen: Pen, model: Home, mark: Mark) {
   }
 
   paint_mark(pen, mark, color: color)
-  paint_mark_time(pen, mark, color: color)
 }

@@ -6,7 +6,8 @@ import ../rules/sun { Home, sun_at }
 import ../rules/track { Nap, stretches_of }
 import ./camera { on_floor }
 import ./interior { Finish, glass, paint_floor, paint_frame, paint_walls }
-import ./marks { paint_comparison }
+import ./labels { TimeLabel, place_hour }
+import ./marks { color_of_fit, paint_comparison, paint_times }
 import ./pen { Pen, Point, blueprint, chalk, dot, fill_shape, label, line }
 import ./sunlight { is_shining_in, paint_patch, paint_shaft }
 
@@ -20,7 +21,7 @@ const finish = Finish {
   lettering: "#a9c6e6",
 }
 
-pub data ModelRoom { home: Home, minute: Minute, marks: List<Mark> }
+pub data ModelRoom { home: Home, minute: Minute, marks: List<Mark>, times: List<TimeLabel> }
 
 pub fn paint_model_room(pen: Pen, model: ModelRoom) {
   // The model is lit by the sun of its own home and minute, just as a snapshot is.
@@ -35,18 +36,20 @@ pub fn paint_model_room(pen: Pen, model: ModelRoom) {
   paint_frame(pen, finish)
   paint_patch(pen, sun, "#ffd880d0")
   paint_shaft(pen, sun)
-  for stretch in stretches_of(model.home) { paint_stretch(pen, stretch) }
+  for stretch in stretches_of(model.home) { paint_stretch(pen, stretch, model.times) }
   for mark in model.marks { paint_comparison(pen, model.home, mark) }
+  paint_times(pen, model.times, mark => color_of_fit(model.home, mark))
 }
 
-fn paint_stretch(pen: Pen, naps: [Nap]) {
+fn paint_stretch(pen: Pen, naps: [Nap], times: [TimeLabel]) {
   points = path_of(naps)
   line(pen, points, blueprint, 5.0)
   line(pen, points, chalk, 2.0)
   for nap in naps.filter(it => it.minute % 60 == 0) {
     point = on_floor(nap.spot)
     dot(pen, point, 3.5, chalk)
-    label(pen, "{12 + nap.minute / 60}", point + Point(10.0, 13.0), 13, chalk, halo: blueprint)
+    box = place_hour(point, times) else continue
+    label(pen, "{12 + nap.minute / 60}", box.middle, 13, chalk, halo: blueprint)
   }
 }
 

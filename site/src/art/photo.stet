@@ -9,7 +9,8 @@ import ./camera { on_floor, scale_at }
 import ./cat { paint_cat }
 import ./furnishings { paint_furnishings, paint_sky }
 import ./interior { Finish, paint_floor, paint_frame, paint_walls }
-import ./marks { paint_mark, paint_mark_time }
+import ./labels { place_times }
+import ./marks { paint_mark, paint_times }
 import ./pen { Pen }
 import ./sunlight { paint_patch, paint_shaft }
 
@@ -41,10 +42,9 @@ pub fn paint_photo(pen: Pen, photo: Photo) {
     paint_cat_on_floor(pen, photo.coat, spot, photo.minute / 50)
   }
 
-  for mark in photo.marks {
-    paint_mark(pen, mark)
-    if mark.minute != photo.minute { paint_mark_time(pen, mark) }
-  }
+  for mark in photo.marks { paint_mark(pen, mark) }
+  others = place_times(photo.marks).filter(time => time.mark.minute != photo.minute)
+  paint_times(pen, others, _ => "#ffffff")
 }
 
 pub fn paint_cat_on_floor(pen: Pen, coat: Coat, spot: Spot, pose: Int) {

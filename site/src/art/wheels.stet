@@ -5,7 +5,8 @@ import ../rules/calendar { Day, Minute, date_of, days_in_year, twin_day }
 import ../rules/sun { Bearing, Home, sun_at }
 import ../rules/words { Season, season_of }
 import ./pen {
-  Pen, Point, blueprint, chalk, dot, faint_chalk, fill_shape, gold, label, line, ring, shading, stroke,
+  Pen, Point, blueprint, chalk, dot, faint_chalk, fill_shape, gold, label, line, ring, shading,
+  stroke,
 }
 
 pub const size = 140.0

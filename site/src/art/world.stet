@@ -2,7 +2,9 @@
 import browser
 import ../rules/cities { City }
 import ../rules/sun { Home, Latitude, declination, max_latitude }
-import ./pen { Pen, Point, blueprint, chalk, coral, dot, fill_shape, gold, label, line, shading, stroke }
+import ./pen {
+  Pen, Point, blueprint, chalk, coral, dot, fill_shape, gold, label, line, shading, stroke,
+}
 
 pub const width = 294.0
 pub const height = 140.0
@@ -50,7 +52,8 @@ fn shade_other_latitudes(pen: Pen, holding: [Latitude]) {
   pen.fill()
 }
 
-// The dashed line is where the sun is overhead at noon. `holding` is none if there's no pinned mark.
+// The dashed line is where the sun is overhead at noon. `holding` is none if there's no pinned
+// mark.
 pub fn paint_latitude(pen: Pen, home: Home, city: City, holding: List<Latitude>?) {
   paint_world(pen)
   if holding is some(latitudes) { shade_other_latitudes(pen, latitudes) }

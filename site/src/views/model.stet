@@ -1,4 +1,5 @@
 // The half of the page where the player tries out homes.
+import ../art/labels { place_times }
 import ../art/model_room { ModelRoom, paint_model_room }
 import ../dials
 import ../game
@@ -9,7 +10,8 @@ import ./dial_board { DialBoard }
 import ./picture { Picture }
 
 pub view Model() {
-  live scene = ModelRoom { home: dials.home, minute: game.minute, marks: game.marks }
+  live times = place_times(game.marks)
+  live scene = ModelRoom { home: dials.home, minute: game.minute, marks: game.marks, times: @times }
 
   <section class="pane" aria-label="Model">
     <div class="stage model">

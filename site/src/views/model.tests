@@ -73,3 +73,23 @@ test "in both rooms, the patch's edges are within 1.5 cm of where the sun puts t
     }
   }
 }
+
+// Whether this color shows between `left` and `right`, at the height of the times.
+fn has_ink(tab: BrowserTab, picture: Str, left: Int, right: Int, color: Str) -> Bool {
+  canvas = role(:img, picture)
+  scale = tab.bounding_box(canvas).width / camera.width
+  List
+    .filled_by(right - left, it => F64(left + it))
+    .any(x => [239.0, 243.0].any(y => hex(tab.color_at(canvas, x * scale, y * scale)) == color))
+}
+
+// The marks are 46 units apart, at 372 and 326, and a time is about as wide as that.
+test "in both rooms, there's a space between Miso's 12:00 and 13:00" {
+  tab = open_tab("/")
+  for minute in [0, 60] { mark_at(tab, minute) }
+  ask_at(tab, -180)
+  for (picture, color) in [("The model room", "#ff6f61"), ("The snapshot", "#ffffff")] {
+    expect has_ink(tab, picture, 295, 305, color) and has_ink(tab, picture, 356, 366, color)
+    expect not has_ink(tab, picture, 337, 348, color)
+  }
+}
