@@ -6,7 +6,7 @@ import ../rules/room { beam_at }
 import ../rules/sun { Home }
 import ./camera { on_floor }
 import ./labels { TimeLabel }
-import ./pen { Pen, Point, coral, label, line, ring }
+import ./pen { Pen, Point, coral, dot, gold, label, line, ring }
 
 const mint = "#7ff0b0"
 const shadow = "#1b1720"
@@ -18,6 +18,16 @@ pub fn paint_mark(pen: Pen, mark: Mark, color: Str = coral) {
       line(pen, [point - arm, point + arm], ink, width)
     }
   }
+}
+
+// The pin leans to one side, and its head fits under the mark's time.
+pub fn paint_pushpin(pen: Pen, mark: Mark) {
+  point = on_floor(mark.spot)
+  head = point + Point(7.0, -7.0)
+  line(pen, [point, head], shadow, 5.0)
+  dot(pen, head, 8.5, shadow)
+  dot(pen, head, 6.5, gold)
+  dot(pen, head - Point(2.0, 2.0), 1.8, "#ffffff")
 }
 
 pub fn paint_times(pen: Pen, times: [TimeLabel], color_of: fn(Mark) -> Text) {

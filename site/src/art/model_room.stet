@@ -7,8 +7,8 @@ import ../rules/track { Nap, stretches_of }
 import ./camera { on_floor }
 import ./interior { Finish, glass, paint_floor, paint_frame, paint_walls }
 import ./labels { TimeLabel, place_hour }
-import ./marks { color_of_fit, paint_comparison, paint_times }
-import ./pen { Pen, Point, blueprint, chalk, dot, fill_shape, label, line }
+import ./marks { color_of_fit, paint_comparison, paint_pushpin, paint_times }
+import ./pen { Pen, Point, blueprint, chalk, dot, fill_shape, gold, label, line }
 import ./sunlight { is_shining_in, paint_patch, paint_shaft }
 
 const finish = Finish {
@@ -21,7 +21,13 @@ const finish = Finish {
   lettering: "#a9c6e6",
 }
 
-pub data ModelRoom { home: Home, minute: Minute, marks: List<Mark>, times: List<TimeLabel> }
+pub data ModelRoom {
+  home: Home,
+  minute: Minute,
+  marks: List<Mark>,
+  times: List<TimeLabel>,
+  pinned: Mark?,
+}
 
 pub fn paint_model_room(pen: Pen, model: ModelRoom) {
   // The model is lit by the sun of its own home and minute, just as a snapshot is.
@@ -38,7 +44,12 @@ pub fn paint_model_room(pen: Pen, model: ModelRoom) {
   paint_shaft(pen, sun)
   for stretch in stretches_of(model.home) { paint_stretch(pen, stretch, model.times) }
   for mark in model.marks { paint_comparison(pen, model.home, mark) }
-  paint_times(pen, model.times, mark => color_of_fit(model.home, mark))
+  if model.pinned is some(mark) { paint_pushpin(pen, mark) }
+  paint_times(pen, model.times, mark => if mark == model.pinned {
+    gold
+  } else {
+    color_of_fit(model.home, mark)
+  })
 }
 
 fn paint_stretch(pen: Pen, naps: [Nap], times: [TimeLabel]) {

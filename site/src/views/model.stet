@@ -1,4 +1,5 @@
 // The half of the page where the player tries out homes.
+import icons { Icon }
 import ../art/labels { place_times }
 import ../art/model_room { ModelRoom, paint_model_room }
 import ../dials
@@ -11,7 +12,13 @@ import ./picture { Picture }
 
 pub view Model() {
   live times = place_times(game.marks)
-  live scene = ModelRoom { home: dials.home, minute: game.minute, marks: game.marks, times: @times }
+  live scene = ModelRoom {
+    home: dials.home,
+    minute: game.minute,
+    marks: game.marks,
+    times: @times,
+    pinned: dials.pinned,
+  }
 
   <section class="pane" aria-label="Model">
     <div class="stage model">
@@ -21,6 +28,9 @@ pub view Model() {
         on.paint={paint_model_room(value, @scene)}
       />
       <p class="tag"><b>"Model at {clock_text(@scene.minute)}"</b>" {describe(@scene)}"</p>
+      if @scene.pinned is some(mark) {
+        <p class="pin-tag"><Icon name={icons.pin}/>"{clock_text(mark.minute)} is pinned"</p>
+      }
     </div>
     <DialBoard/>
   </section>

@@ -1,6 +1,6 @@
 import test_tabs { BrowserTab, open_tab, role }
 import ../art/camera { Place, project }
-import ../helpers { ask_at, floor_color, hex, mark_at, pixel_of, set_dials, text_of }
+import ../helpers { ask_at, floor_color, hex, mark_at, pin_miso, pixel_of, set_dials, text_of }
 import ../rules/deal { deal }
 import ../rules/plain_sun { landing_of }
 
@@ -92,4 +92,23 @@ test "in both rooms, there's a space between Miso's 12:00 and 13:00" {
     expect has_ink(tab, picture, 295, 305, color) and has_ink(tab, picture, 356, 366, color)
     expect not has_ink(tab, picture, 337, 348, color)
   }
+}
+
+fn has_pushpin(tab: BrowserTab, x: Int, y: Int) -> Bool {
+  canvas = role(:img, "The model room")
+  scale = tab.bounding_box(canvas).width / camera.width
+  point = pixel_of(tab, "The model room", x, y)
+  hex(tab.color_at(canvas, point.x + 9.0 * scale, point.y - 6.0 * scale)) == "#ffcf6b"
+}
+
+test "the model room names the pinned mark, and has a pin in that mark alone" {
+  tab = open_tab("/")
+  pin_miso(tab)
+  expect text_of(tab, ".pin-tag") == "12:00 is pinned"
+  expect has_pushpin(tab, 9, 74) and not has_pushpin(tab, -113, 86)
+  tab.click("Pin 15:00")
+  expect text_of(tab, ".pin-tag") == "15:00 is pinned"
+  expect has_pushpin(tab, -113, 86) and not has_pushpin(tab, 9, 74)
+  tab.click("Unpin 15:00")
+  expect text_of(tab, ".pin-tag") == "" and not has_pushpin(tab, -113, 86)
 }

@@ -50,7 +50,8 @@
 }
 .pin:hover { background: #3a241838 }
 .album li.pinned { background: var(--gold) }
-.pinned .pin { background: var(--ink); color: var(--gold) }
+.pinned .pin { border: 2px solid var(--gold); background: var(--ink); color: var(--gold) }
+.pinned .gap.snug { color: #0f5a2e }
 .album li:has([aria-pressed="true"]) { box-shadow: 0 0 0 2px var(--background), 0 0 0 4px var(--gold) }
 .gap { color: #b3352a; font-weight: 600 }
 .gap.snug { color: #17753f }
