@@ -1,5 +1,5 @@
 import test_tabs { BrowserTab, css, open_blank_tab, open_tab, role, wait }
-import ./helpers { ask_at, find_miso, floor_color, hex, mark_at, set_dials, text_of }
+import ./helpers { ask_at, find_miso, floor_color, hex, mark_at, pin_miso, set_dials, text_of }
 import ./rules/deal { Puzzle, deal }
 import ./rules/room { nap_at }
 
@@ -9,6 +9,7 @@ test "the help's example is what the model shows" {
   tab = open_tab("/")
   tab.click("How to play")
   expect tab.has_text(role(:dialog), "two and a half tiles away lives at 45°")
+  expect tab.has_text(role(:dialog), "Pin a mark in the album, for free")
   tab.click("Back to the cat")
   set_dials(tab, 45, 80, 180)
   expect text_of(tab, ".model .tag") == "Model at 12:00 Sunbeam on F3"
@@ -77,6 +78,14 @@ test "until there's an answer, the page doesn't show whether the dials are right
     tab = open_tab("/?cat={puzzle.number}", browser: puzzle.city.name)
     var seen: List<Text> = [on_show(tab, puzzle.number, suspects)]
     mark_at(tab, -53)
+    tab.click("Pin 11:07")
+    for suspect in suspects {
+      tab.type("Latitude", "{suspect.home.latitude}")
+      tab.type("Date", "{suspect.home.day}")
+      seen.push(on_show(tab, puzzle.number, suspects))
+    }
+
+    tab.click("Unpin 11:07")
     for suspect in suspects {
       set_dials(tab, suspect.home.latitude, suspect.home.day, suspect.home.facing)
       seen.push(on_show(tab, puzzle.number, suspects))
@@ -97,6 +106,18 @@ test "a phone shows the model, its dials and the coach together, with nothing cu
   expect not tab.overflows_horizontally(css("html"))
   expect tab.bounding_box(role(:region, "Model")).height + tab.bounding_box(css(".coach")).height
     < 680
+}
+
+test "a phone still fits them with a pin in, and has the widest gap beside the latitude" {
+  tab = open_tab("/")
+  tab.resize(360, 680)
+  pin_miso(tab)
+  tab.type("Latitude", "-61")
+  expect not tab.overflows_horizontally(css("html"))
+  expect not tab.overflows_horizontally(css(".widest"))
+  expect tab.bounding_box(role(:region, "Model")).height + tab.bounding_box(css(".coach")).height
+    < 680
+  expect tab.bounding_box(css(".widest strong")).y == tab.bounding_box(css(".latitude b")).y
 }
 
 test "on a phone, the notice of an unreadable save doesn't cover the coach" {

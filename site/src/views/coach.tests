@@ -11,7 +11,7 @@ test "the coach leads a player to the cat, and the twin date is accepted" {
   tab.click("Mark the cat")
   expect text_of(tab, ".advice").starts_with("Many homes fit one mark")
   mark_at(tab, 120)
-  expect text_of(tab, ".advice").starts_with("Turn the dials")
+  expect text_of(tab, ".advice").starts_with("Pin a mark")
   set_dials(tab, 40, 86, 187)
   expect text_of(tab, ".advice").starts_with("Your model fits every mark")
 
@@ -22,6 +22,20 @@ test "the coach leads a player to the cat, and the twin date is accepted" {
   expect text_of(tab, ".truth")
     == "It's autumn: 39°N, 14 September, facing 187° S. The sun takes the same path on 28 March."
   expect text_of(tab, ".yours").starts_with("You said 40°N, 28 March, facing 187° S,")
+}
+
+test "the coach suggests a pin, then sliding the latitude, and its other advice stays" {
+  tab = open_tab("/")
+  mark_at(tab, 0)
+  tab.click("Pin 12:00")
+  expect text_of(tab, ".advice").starts_with("Many homes fit one mark")
+  mark_at(tab, 180)
+  expect text_of(tab, ".advice").starts_with("Slide the latitude until the other rings land")
+  tab.click("Unpin 12:00")
+  expect text_of(tab, ".advice").starts_with("Pin a mark")
+  tab.click("Pin 12:00")
+  tab.type("Latitude", "39")
+  expect text_of(tab, ".advice") == "Your model fits every mark. Is this the place?"
 }
 
 test "a snapshot with no cat still costs a clue" {

@@ -1,4 +1,5 @@
 import widgets/dialog
+import ../rules/fit { snug }
 import ../rules/track { tolerance }
 
 pub view Help(on.close) {
@@ -7,6 +8,12 @@ pub view Help(on.close) {
     <p>
       "Ask for snapshots, mark the cat in each, and turn the dials until the model's sunbeam lands "
       "on every mark. Times are a sundial's, so the sun is highest at 12:00."
+    </p>
+    <p>
+      "A mark tells you how high the sun stood, and only some latitudes and dates put it there. "
+      <b>"Pin a mark"</b>" in the album, for free, and the rest are shaded out. Then slide the "
+      "latitude until the other rings land on their crosses. The date and the window follow, to keep "
+      "the beam within {snug} cm of the pin. Turning the window by hand takes the pin out."
     </p>
     <dl>
       <dt>"Hemisphere"</dt>
