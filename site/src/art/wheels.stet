@@ -32,11 +32,11 @@ pub fn bearing_at(point: Point) -> Bearing { step_at(point, 360) }
 
 fn angle_of(day: Int) -> F64 { F64(day) * 360.0 / F64(days_in_year) }
 
-// The days' slices are filled as one shape, so that no seams show between them.
+// Each run of days is one slice, which is quicker to fill than a slice for each, and has no seams.
 fn fill_days(pen: Pen, days: [Day], color: Str) {
   pen.begin_path()
-  for day in days {
-    pen.move_to(hub.x, hub.y)
+  for index, day in days {
+    if index == 0 or days[index - 1] != day - 1 { pen.move_to(hub.x, hub.y) }
     for edge in [angle_of(day) - angle_of(1) / 2.0, angle_of(day) + angle_of(1) / 2.0] {
       corner = hub.toward(edge, 69.0)
       pen.line_to(corner.x, corner.y)
