@@ -2,6 +2,7 @@
 import storage
 import ./game
 import ./rules/calendar { Day }
+import ./rules/casebook { Casebook }
 import ./rules/deal { CatNumber }
 import ./rules/fit { Mark }
 import ./rules/pin { holding_days }
@@ -63,6 +64,9 @@ pub fn set_facing(facing: Bearing) { set(Home { ..@home, facing }) }
 
 // Returns false, and changes nothing, if nothing holds the mark.
 pub fn pin_mark(mark: Mark) -> Bool {
+  // It's free, since it makes no move in the case.
+  claim never uses Casebook.change
+
   save(Pin(mark).turn_latitude(@home, @home.latitude) else return false, mark)
   true
 }

@@ -46,6 +46,13 @@ pub fn holds(pin: Mark, latitude: Latitude, day: Day) -> Bool {
   aimed(pin, latitude, day) is not none
 }
 
+// Whether the model's latitude and date hold the pin, and its window is turned to suit.
+pub fn is_aimed(model: Home, pin: Mark) -> Bool {
+  claim if result { gap(model, pin) is some(off) and off <= 3 }
+
+  aimed(pin, model.latitude, model.day)?.home == model
+}
+
 pub fn holding_days(pin: Mark, latitude: Latitude) -> List<Day> {
   claim every day: Day { result.has(day) == holds(pin, latitude, day) }
 
@@ -57,19 +64,22 @@ pub fn holding_days(pin: Mark, latitude: Latitude) -> List<Day> {
   days
 }
 
-pub fn holding_latitudes(pin: Mark) -> List<Latitude> {
-  claim every latitude: Latitude {
-    result.has(latitude) == any day: Day { holds(pin, latitude, day) }
+pub fn has_a_date(pin: Mark, latitude: Latitude) -> Bool {
+  claim result == any day: Day { holds(pin, latitude, day) }
+
+  for day in 0..days_in_year {
+    if holds(pin, latitude, day) { return true }
   }
+
+  false
+}
+
+pub fn holding_latitudes(pin: Mark) -> List<Latitude> {
+  claim every latitude: Latitude { result.has(latitude) == has_a_date(pin, latitude) }
 
   var latitudes = List<Latitude>()
   for latitude in -max_latitude..=max_latitude {
-    for day in 0..days_in_year {
-      if holds(pin, latitude, day) {
-        latitudes.push(latitude)
-        break
-      }
-    }
+    if has_a_date(pin, latitude) { latitudes.push(latitude) }
   }
 
   latitudes

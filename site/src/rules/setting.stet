@@ -3,8 +3,8 @@
 import json { Json }
 import ./calendar { Day }
 import ./case { Case, Snapshot }
-import ./fit { Mark, gap }
-import ./pin { aimed }
+import ./fit { Mark, gap, marks_of }
+import ./pin { is_aimed }
 import ./sun { Bearing, Home, Latitude }
 
 // This has a Home's fields and not a Home, since that's how dials were saved before there were
@@ -34,6 +34,11 @@ pub fn Setting.pin_in(self, case: Case) -> Mark? {
 
   mark = try @pin
   is_marked = case.snapshots.has(Snapshot { minute: mark.minute, mark: mark.spot })
-  is_aimed = aimed(mark, @latitude, @day)?.home == @home()
-  if case.is_open() and is_marked and is_aimed { mark } else { none }
+  if case.is_open() and is_marked and is_aimed(@home(), mark) { mark } else { none }
+}
+
+// The check above never drops a sound pin, such as any that a move in sliding.stet leaves.
+pub proof fn sound_pins_show(case: Case, mark: Mark, model: Home) {
+  require case.is_open(), marks_of(case.snapshots).has(mark), is_aimed(model, mark)
+  claim Setting(model, mark).pin_in(case) == mark
 }

@@ -1,14 +1,12 @@
 // Where the dials go while a mark is pinned. Each move gives none if there's nowhere to go.
 import ./calendar { Day, days_in_year }
 import ./fit { Mark }
-import ./pin { aimed, holding_days, holding_latitudes, holds }
+import ./pin { aimed, has_a_date, holding_days, holding_latitudes, holds, is_aimed }
 import ./sun { Home, Latitude }
 
 // Finding the latitudes takes too long to do at each point of a drag, so they're kept.
 pub type Pin { pub readonly mark: Mark, pub readonly latitudes: List<Latitude> }
-  claim every latitude: Latitude {
-    @latitudes.has(latitude) == any day: Day { holds(@mark, latitude, day) }
-  }
+  claim every latitude: Latitude { @latitudes.has(latitude) == has_a_date(@mark, latitude) }
 
 pub fn Pin.new(mark: Mark) -> Pin {
   claim result.mark == mark
@@ -23,21 +21,82 @@ pub table Step | sign: Int {
 }
 
 pub fn Pin.turn_latitude(self, home: Home, wanted: Latitude) -> Home? {
+  claim (result is none) == every latitude: Latitude { not has_a_date(@mark, latitude) }
+  claim if result is some(it) { is_aimed(it, @mark) }
+
+  // No latitude that holds is nearer, or as near and further north.
+  claim if result is some(it) {
+    every other: Latitude {
+      not has_a_date(@mark, other)
+        or (other - wanted).abs() > (it.latitude - wanted).abs()
+        or ((other - wanted).abs() == (it.latitude - wanted).abs() and other <= it.latitude)
+    }
+  }
+
   latitude = try @latitudes.min_by(it => ((it - wanted).abs(), -it))
   with_date_following(@mark, latitude, home.day)
 }
 
+spec fn is_beyond(latitude: Latitude, from: Latitude, step: Step) -> Bool {
+  if step is :forward { latitude > from } else { latitude < from }
+}
+
 pub fn Pin.step_latitude(self, home: Home, step: Step) -> Home? {
+  claim if result is some(it) {
+    is_aimed(it, @mark) and is_beyond(it.latitude, home.latitude, step)
+  }
+
+  // No latitude that holds is passed over.
+  claim every other: Latitude {
+    if has_a_date(@mark, other) and is_beyond(other, home.latitude, step) {
+      result is some(it) and not is_beyond(it.latitude, other, step)
+    }
+  }
+
   beyond = @latitudes.filter(it => (it - home.latitude) * step.sign > 0)
   with_date_following(@mark, try beyond.min_by(it => (it - home.latitude).abs()), home.day)
 }
 
+// These count days afresh, so that a slip in `days_to` or `remoteness` can't pass unnoticed.
+spec fn days_ahead(from: Day, to: Day) -> Int {
+  if to >= from { to - from } else { to + 365 - from }
+}
+
+spec fn days_apart(a: Day, b: Day) -> Int { min(days_ahead(a, b), days_ahead(b, a)) }
+
 pub fn Pin.turn_day(self, home: Home, wanted: Day) -> Home? {
+  claim (result is none) == not has_a_date(@mark, home.latitude)
+  claim if result is some(it) { is_aimed(it, @mark) and it.latitude == home.latitude }
+
+  // No date that holds is nearer, or as near and ahead.
+  claim if result is some(it) {
+    every other: Day {
+      not holds(@mark, home.latitude, other)
+        or days_apart(wanted, other) > days_apart(wanted, it.day)
+        or (days_apart(wanted, other) == days_apart(wanted, it.day)
+          and days_ahead(wanted, it.day) <= days_ahead(wanted, other))
+    }
+  }
+
   day = try holding_days(@mark, home.latitude).min_by(it => remoteness(wanted, it))
   aimed(@mark, home.latitude, day)?.home
 }
 
 pub fn Pin.step_day(self, home: Home, step: Step) -> Home? {
+  claim if result is some(it) {
+    is_aimed(it, @mark) and it.latitude == home.latitude and it.day != home.day
+  }
+
+  // No date that holds is passed over.
+  claim every other: Day {
+    if holds(@mark, home.latitude, other) and other != home.day {
+      result is some(it) and match step {
+        :forward => days_ahead(home.day, it.day) <= days_ahead(home.day, other)
+        :back => days_ahead(it.day, home.day) <= days_ahead(other, home.day)
+      }
+    }
+  }
+
   others = holding_days(@mark, home.latitude).filter(it => it != home.day)
   day = try others.min_by(it => days_to(home.day, it, step))
   aimed(@mark, home.latitude, day)?.home
@@ -45,6 +104,9 @@ pub fn Pin.step_day(self, home: Home, step: Step) -> Home? {
 
 // The date goes to the nearest run of days that hold, and in it to the one that's least off.
 fn with_date_following(mark: Mark, latitude: Latitude, present: Day) -> Home? {
+  claim (result is none) == not has_a_date(mark, latitude)
+  claim if result is some(it) { is_aimed(it, mark) and it.latitude == latitude }
+
   days = holding_days(mark, latitude)
   nearest = try days.min_by(it => remoteness(present, it))
   run = run_around(nearest, days).filter_map(day => aimed(mark, latitude, day))
