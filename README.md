@@ -91,6 +91,12 @@ Each proof is about the calls that return, and none says that the sun's formula 
   first. That's with the window turned as the chart picks, and with one date for each pair of twins.
   It then leaves out just those that are ruled out. That it turns the window well, and so finds the
   real home, is only tested, and so is what it paints and what a click picks.
+- **Each move with a pin in leaves the beam 3 cm off it or less,** and the pin showing. The latitude
+  goes to the nearest that holds, or the next for a step, and so does the date when it's turned. A
+  mark is refused only if nothing holds it. All of that takes the aiming of the window on trust, to
+  say what holds. That, and which date follows the latitude, are only tested.
+- **Pinning a mark makes no move in the case,** so it costs no clue. That the dials' turns don't
+  either is only tested.
 - **A day's track has every nap and no other,** in order, and the year has the track of each day.
 - **The page gives up on a cat only after a yes** to a question. That it's the same cat that was
   asked about is only tested. This proof assumes Stet's experimental model of a page.
@@ -102,6 +108,9 @@ Each proof is about the calls that return, and none says that the sun's formula 
   that stays until it's dismissed. The notice comes on each visit until a move is saved, which
   puts the old text under `cases.unread`. Turning a dial isn't a move, and dials that can't be read
   are just reset.
+- A mark shows as pinned only if the case is open, the mark is still there, and the dials hold it,
+  3 cm off or less. That's checked whenever the dials or the case change, in each tab, and it's
+  proved that the check lets nothing else through.
 - A dial's setting has to be in range, and an answer has to be judged against its own cat's home.
 
 ### Only tested
@@ -113,7 +122,13 @@ Each proof is about the calls that return, and none says that the sun's formula 
 - **That every cat keeps its home,** so that links and saves go on meaning the same. All 999 are
   dealt, and compared with a digest. That also shows that dealing finds a room.
 - That an open case's page doesn't show whether the dials are right, for one pair of cats that a
-  snapshot can't tell apart.
+  snapshot can't tell apart, with a pin and without. The pin's rules are never given the home.
+- **That the real latitude and date hold a pin that's on the cat.** That's tried for every nap of
+  all 999 cats.
+- That the window is aimed as well as any of its 360 degrees, and that each move with a pin goes
+  where a slow model goes, for generated marks. The sun's height, the shading, and when the pin
+  comes out are tried on the page.
+- That the marks' times run into neither each other nor the hour numbers.
 - That the chart finds the real latitude and date, for generated cats and marks. That its best fit
   is a right answer is tried for the first 60 cats, with three marks that span the day's naps. With
   fewer marks, or closer ones, it can be wrong.
@@ -144,12 +159,17 @@ their temperate names, even in the tropics.
   leave that a few degrees out. If that home is then ruled out, its place goes dark, even where it's
   the real latitude and date. With one mark at 12:31, cat 989's real place offers 261° for 259°,
   which is refused. The right answer can still be set on the dials, and wins.
+- **Sliding the latitude doesn't always land the other rings.** The date that follows is the best
+  for the pin alone, so the player may have to try the other dates that hold. With one pair of marks
+  for each of the first 150 cats, 9 needed that.
+- **Where marks crowd together, some labels are left out.** A time moves aside, with a line to its
+  mark, and is dropped if there's no room nearby. An hour's number gives way to the times.
 
 ## The code
 
 It's all in site/src.
 
-- rules/ has the sun, the room, dealing, judging and ruling out, with no vars or views.
+- rules/ has the sun, the room, dealing, judging, ruling out and pinning, with no vars or views.
 - art/ paints the canvases.
 - game.stet and dials.stet have the page's state, and views/ has its parts.
 

@@ -18,7 +18,7 @@ test "pinning a mark is free, and sliding to the cat's latitude then wins three 
   expect album(tab) == ["12:00 0 cm off", "15:00 0 cm off"]
   tab.click("This is the place")
   expect tab.is_visible(role(:img, "3 of 3 paws"))
-  expect dials_of(tab) == "39°N | 28 March | 187° S"
+  expect dials_of(tab) == "39°N | 28 March | 187° S" and text_of(tab, ".pin-tag") == ""
   tab.type("Latitude", "0")
   expect dials_of(tab) == "0° | 28 March | 187° S"
 }
@@ -63,9 +63,10 @@ test "a pin passes through homes that are ruled out, and giving up takes it out"
   expect dials_of(tab) == "37°N | 30 December | 227° SW"
   tab.type("Latitude", "-65")
   expect dials_of(tab) == "65°S | 16 March | 344° NNW" and pinned_in(tab) == "14:00"
+  expect text_of(tab, ".pin-tag") == "14:00 is pinned"
   tab.click("Give up")
   tab.click("Show me")
-  expect dials_of(tab) == "67°N | 10 September | 230° SW"
+  expect dials_of(tab) == "67°N | 10 September | 230° SW" and text_of(tab, ".pin-tag") == ""
   tab.type("Latitude", "0")
   expect dials_of(tab) == "0° | 10 September | 230° SW"
 }

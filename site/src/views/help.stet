@@ -13,7 +13,8 @@ pub view Help(on.close) {
       "A mark tells you how high the sun stood, and only some latitudes and dates put it there. "
       <b>"Pin a mark"</b>" in the album, for free, and the rest are shaded out. Then slide the "
       "latitude until the other rings land on their crosses. The date and the window follow, to keep "
-      "the beam within {snug} cm of the pin. Turning the window by hand takes the pin out."
+      "the beam within {snug} cm of the pin. If the rings won't quite land, try the other dates that "
+      "are lit. Turning the window by hand takes the pin out."
     </p>
     <dl>
       <dt>"Hemisphere"</dt>
