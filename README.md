@@ -94,7 +94,8 @@ Each proof is about the calls that return, and none says that the sun's formula 
 - **Each move with a pin in leaves the beam 3 cm off it or less,** and the pin showing. The latitude
   goes to the nearest that holds, or the next for a step, and so does the date when it's turned. A
   mark is refused only if nothing holds it. All of that takes the aiming of the window on trust, to
-  say what holds. That, and which date follows the latitude, are only tested.
+  say what holds. The aiming, which date follows the latitude, and that the page's controls make
+  these moves are only tested.
 - **Pinning a mark makes no move in the case,** so it costs no clue. That the dials' turns don't
   either is only tested.
 - **A day's track has every nap and no other,** in order, and the year has the track of each day.
