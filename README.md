@@ -49,6 +49,21 @@ that way, and the map and the year's dial shade out what doesn't hold.
 The pin goes by its own mark alone, so it may pass through homes that are ruled out. While it's in,
 the widest gap to any mark shows beside the latitude.
 
+## Your cats
+
+The button that counts the cats found opens "Your cats", which has one card for each cat that's been
+*begun*, by asking for a snapshot or giving up. A visit or a turn of the dials doesn't begin a cat.
+Looking at the list is free, and changes no case, dial or pinned mark.
+
+- **A card** has the cat's number and name, and its paws, "Given up" or "Still looking". Once the
+  case is over, it has the city and its latitude too. A click closes the list and goes to that cat.
+- **The cards run from north to south,** with the lower number first on a tie.
+- **The map** pins the cities that are on the cards. A pin is solid if a cat has been found in that
+  city, and otherwise hollow.
+- **A cat that's still being looked for keeps its secret.** Its card has no city or latitude, it has
+  no pin, and it comes after the cards that have a city, in order of number. Any of those would
+  give the latitude away for free, even a place between two other cards.
+
 ## The rules that it keeps
 
 ### Proved
