@@ -72,7 +72,7 @@ fn wording(advice: Advice) -> Text {
       "Many homes fit one mark. A second snapshot, hours from the first, will narrow them down."
     :turn_dials if dials.pinned is none =>
       "Pin a mark in the album, for free. The model's sunbeam will then stay on it as you search."
-    :turn_dials => "Slide the latitude until the other rings land on their crosses. A ring is the model's sunbeam at that time."
+    :turn_dials => "Slide the latitude until the other rings land on their crosses. The date may need turning too. A ring is the model's sunbeam at that time."
     :ruled_out_at(minute) => "Your model has a nap at {clock_text(minute)}, but your snapshot shows that {game.name} was out."
     :answer => "Your model fits every mark. Is this the place?"
     :refused_for_marks => "Your model doesn't fit all of your marks yet."

@@ -1,5 +1,7 @@
 import test_tabs { BrowserTab, css, open_tab, role }
-import ../helpers { album, ask_at, find_miso, floor_color, mark_at, miss_olive, set_dials, text_of }
+import ../helpers {
+  album, ask_at, find_miso, floor_color, mark_at, miss_olive, pin_miso, set_dials, text_of,
+}
 
 with test_tabs
 
@@ -36,6 +38,14 @@ test "the coach suggests a pin, then sliding the latitude, and its other advice 
   tab.click("Pin 12:00")
   tab.type("Latitude", "39")
   expect text_of(tab, ".advice") == "Your model fits every mark. Is this the place?"
+}
+
+test "with a pin in, the coach adds that the date may need turning too" {
+  tab = open_tab("/?cat=1")
+  pin_miso(tab)
+  expect text_of(tab, ".advice")
+    == "Slide the latitude until the other rings land on their crosses. "
+      + "The date may need turning too. A ring is the model's sunbeam at that time."
 }
 
 test "a snapshot with no cat still costs a clue" {
