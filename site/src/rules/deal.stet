@@ -30,8 +30,15 @@ pub type Puzzle {
   claim is_in_plain_view(@home, @tip)
   claim nap_at(@home, @tip) is not none
 
-pub fn Puzzle.name(self) -> Text { names[(@number - 1) % names.size] }
-pub fn Puzzle.coat(self) -> Coat { Coat.all[(@number - 1) % Coat.all.size] }
+pub fn Puzzle.name(self) -> Text { name_of(@number) }
+pub fn Puzzle.coat(self) -> Coat { coat_of(@number) }
+
+// These follow from the number alone, so a list of cats needn't search for each one's sunny room.
+pub fn name_of(number: CatNumber) -> Text { names[(number - 1) % names.size] }
+pub fn coat_of(number: CatNumber) -> Coat { Coat.all[(number - 1) % Coat.all.size] }
+
+// A stride that shares no factor with the number of cities visits them all before it repeats.
+pub fn city_of(number: CatNumber) -> City { City.all[(number * 22 + 53) % City.all.size] }
 
 pub fn sunny_minutes(home: Home) -> Int {
   claim result == range_list(-720, 720).count(minute => is_asleep(home, minute))
@@ -62,9 +69,9 @@ fn tip_for(home: Home) -> Minute? {
 
 pub fn deal(number: CatNumber) -> Puzzle {
   claim result.number == number and sunny_minutes(result.home) >= 240
+  claim result.city == city_of(number)
 
-  // A stride that shares no factor with the number of cities visits them all before it repeats.
-  city = City.all[(number * 22 + 53) % City.all.size]
+  city = city_of(number)
   var rng = random.new(number)
   loop {
     home = Home { latitude: city.latitude, day: rng.below(days_in_year), facing: rng.below(360) }
