@@ -15,7 +15,7 @@ test "the help's example is what the model shows" {
   expect text_of(tab, ".model .tag") == "Model at 12:00 Sunbeam on F3"
 }
 
-test "a cat that's found gets a pin and a portrait, and one that's given up on doesn't" {
+test "a cat that's found gets a solid pin, and one that's given up on doesn't" {
   set_time_limit(120s)
   tab = open_tab("/")
   tab.click("0 found")
@@ -26,16 +26,17 @@ test "a cat that's found gets a pin and a portrait, and one that's given up on d
   tab.click("Give up")
   tab.click("Show me")
   tab.click("1 found")
-  expect text_of(tab, ".found li") == "Miso Lisbon"
+  expect text_of(tab, ".cards a")
+    == "No. 1, Miso Lisbon, 39°N | No. 2, Magellan Darwin, 12°S Given up"
 
   map = role(:img, "A map of their homes")
   box = tab.bounding_box(map)
-  for (longitude, latitude, has_pin) in [(-9.0, 39.0, true), (131.0, -12.0, false)] {
+  for (longitude, latitude, is_solid) in [(-9.0, 39.0, true), (131.0, -12.0, false)] {
     (x, y) = (box.width * (180.0 + longitude) / 360.0, box.height * (80.0 - latitude) / 160.0)
-    expect (hex(tab.color_at(map, x, y)) == "#ff6f61") == has_pin
+    expect (hex(tab.color_at(map, x, y)) == "#ff6f61") == is_solid
   }
 
-  tab.click(css(".found a"))
+  tab.click(css(".cards a", showing: "Miso"))
   expect tab.is_visible("Miso lives in Lisbon, Portugal") and tab.count(role(:dialog)) == 0
 }
 
@@ -78,6 +79,9 @@ test "until there's an answer, the page doesn't show whether the dials are right
     tab = open_tab("/?cat={puzzle.number}", browser: puzzle.city.name)
     var seen: List<Text> = [on_show(tab, puzzle.number, suspects)]
     mark_at(tab, -53)
+    tab.click("0 found")
+    seen.push(tab.screen().replace("cat={puzzle.number}", "").replace("No. {puzzle.number}", ""))
+    tab.click("Close")
     tab.click("Pin 11:07")
     for suspect in suspects {
       tab.type("Latitude", "{suspect.home.latitude}")

@@ -3,6 +3,7 @@ import router
 import storage
 import widgets/toasts
 import ./rules/calendar { Minute }
+import ./rules/cards { cards_of }
 import ./rules/casebook { Casebook }
 import ./rules/deal { CatNumber, deal }
 import ./rules/fit { marks_of, settled }
@@ -20,6 +21,7 @@ pub live name = @puzzle.name()
 pub live case = @saved.value.case_for(@number)
 pub live next_cat = @saved.value.cat_after(@number)
 pub live solved = @saved.value.cases.filter(it => it.status is :solved(_))
+pub live cards = cards_of(@saved.value)
 pub live marks = marks_of(@case.snapshots)
 
 // These are none until the player has picked a snapshot or moved the clock.

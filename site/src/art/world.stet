@@ -3,7 +3,7 @@ import browser
 import ../rules/cities { City }
 import ../rules/sun { Home, Latitude, declination, max_latitude }
 import ./pen {
-  Pen, Point, blueprint, chalk, coral, dot, fill_shape, gold, label, line, shading, stroke,
+  Pen, Point, blueprint, chalk, coral, dot, fill_shape, gold, label, line, ring, shading, stroke,
 }
 
 pub const width = 294.0
@@ -76,6 +76,10 @@ pub fn paint_pin(pen: Pen, city: City, radius: F64) -> Point {
   dot(pen, pin, radius, coral)
   stroke(pen, chalk, radius / 3.0)
   pin
+}
+
+pub fn paint_hollow_pin(pen: Pen, city: City, radius: F64) {
+  ring(pen, on_map(F64(city.longitude), F64(city.latitude)), radius, chalk, radius / 3.0)
 }
 
 test "pointing at a latitude's line picks that latitude" (latitude: Latitude) {

@@ -1,5 +1,4 @@
 import ./casebook { Casebook }
-import ./cities { City }
 import ./deal { CatNumber, deal }
 import ./room { Spot }
 

@@ -1,4 +1,4 @@
-.found {
+.cards {
   display: grid;
   grid-template-columns: repeat(auto-fill, minmax(6.5rem, 1fr));
   gap: 0.6rem;

@@ -1,56 +1,74 @@
-// The cats that the player has found, on a map and as portraits.
+// The cats that the player has begun, on a map and as cards.
 import widgets/dialog
 import ../art/cat { paint_cat }
 import ../art/pen { Pen, Point }
-import ../art/world { paint_pin, paint_world }
+import ../art/world { paint_hollow_pin, paint_pin, paint_world }
 import ../game
-import ../rules/case { Case }
-import ../rules/deal { deal }
+import ../rules/cards { Card, MapPin, pins_of }
+import ../rules/deal { coat_of, name_of }
+import ../rules/words { latitude_text }
 import ./paws { Paws }
 import ./picture { Picture }
 
+const pin_radius = 2.5
+
 pub view Passport(on.close) {
-  <dialog.Dialog class="roomy" aria-label="Cats found" on.close={on.close()}>
-    <h2>"Cats found"</h2>
+  live pins = pins_of(game.cards)
+
+  <dialog.Dialog class="roomy" aria-label="Your cats" on.close={on.close()}>
+    <h2>"Your cats"</h2>
     <Picture
       style.border-radius="8px"
-      scene={game.solved}
+      scene={@pins}
       width={world.width}
       height={world.height}
       sharpness={4.0}
       aria-label="A map of their homes"
-      on.paint={paint_homes(value, game.solved)}
+      on.paint={paint_homes(value, @pins)}
     />
-    if game.solved.is_empty() {
-      <p>"None yet. Each cat that you find gets a pin on this map."</p>
+    if game.cards.is_empty() {
+      <p>"None yet. Each cat that you begin will be listed here."</p>
     } else {
-      <ul class="found">
-        for case in game.solved key case.number { <Portrait case={case} on.visit={on.close()}/> }
+      <ul class="cards">
+        for card in game.cards { <Portrait card={card} on.visit={on.close()}/> }
       </ul>
     }
     <footer><button on.click={on.close()}>"Close"</button></footer>
   </dialog.Dialog>
 }
 
-fn paint_homes(pen: Pen, cases: [Case]) {
+fn paint_homes(pen: Pen, pins: [MapPin]) {
   paint_world(pen)
-  for case in cases { _ = paint_pin(pen, deal(case.number).city, 2.5) }
+  for pin in pins {
+    if pin.is_solid {
+      _ = paint_pin(pen, pin.city, pin_radius)
+    } else {
+      paint_hollow_pin(pen, pin.city, pin_radius)
+    }
+  }
 }
 
-view Portrait(case: Case, on.visit) {
-  live puzzle = deal(case.number)
+view Portrait(card: Card, on.visit) {
+  live coat = coat_of(card.number)
 
   <li>
-    <a href="?cat={case.number}" on.click={on.visit()}>
+    <a href="?cat={card.number}" on.click={on.visit()}>
       <Picture
-        scene={@puzzle.coat()}
+        scene={@coat}
         width={120.0}
         height={68.0}
         aria-hidden="true"
-        on.paint={paint_cat(value, @puzzle.coat(), Point(60.0, 33.0), 1.5)}
+        on.paint={paint_cat(value, @coat, Point(60.0, 33.0), 1.5)}
       />
-      <b>{@puzzle.name()}</b>" "<small>{@puzzle.city.title}</small>
-      <Paws count={case.paws()}/>
+      <b>"No. {card.number}, {name_of(card.number)}"</b>" "
+      if card.city() is some(city) {
+        <small>"{city.title}, {latitude_text(city.latitude)}"</small>" "
+      }
+      match card.outcome {
+        :found(_, paws) => <Paws count={paws}/>
+        :given_up(_) => <i>"Given up"</i>
+        :still_looking => <i>"Still looking"</i>
+      }
     </a>
   </li>
 }
