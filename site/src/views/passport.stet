@@ -15,8 +15,13 @@ const pin_radius = 2.5
 pub view Passport(on.close) {
   live pins = pins_of(game.cards)
 
-  <dialog.Dialog class="roomy" aria-label="Your cats" on.close={on.close()}>
-    <h2>"Your cats"</h2>
+  <dialog.Dialog
+    class="roomy"
+    style.padding-bottom="0"
+    aria-label="Your cats"
+    on.close={on.close()}
+  >
+    <h2 tabindex="-1" autofocus>"Your cats"</h2>
     <Picture
       style.border-radius="8px"
       scene={@pins}
@@ -30,7 +35,8 @@ pub view Passport(on.close) {
       <p>"None yet. Each cat that you begin will be listed here."</p>
     } else {
       <ul class="cards">
-        for card in game.cards { <Portrait card={card} on.visit={on.close()}/> }
+        // Painting all 999 would take seconds, so only the cards near the window are drawn.
+        for card in game.cards row_height 64 { <Portrait card={card} on.visit={on.close()}/> }
       </ul>
     }
     <footer><button on.click={on.close()}>"Close"</button></footer>
@@ -51,7 +57,7 @@ fn paint_homes(pen: Pen, pins: [MapPin]) {
 view Portrait(card: Card, on.visit) {
   live coat = coat_of(card.number)
 
-  <li>
+  <li class="entry">
     <a href="?cat={card.number}" on.click={on.visit()}>
       <Picture
         scene={@coat}
@@ -60,10 +66,12 @@ view Portrait(card: Card, on.visit) {
         aria-hidden="true"
         on.paint={paint_cat(value, @coat, Point(60.0, 33.0), 1.5)}
       />
-      <b>"No. {card.number}, {name_of(card.number)}"</b>" "
-      if card.city() is some(city) {
-        <small>"{city.title}, {latitude_text(city.latitude)}"</small>" "
-      }
+      <span class="words">
+        <b>"No. {card.number}, {name_of(card.number)}"</b>" "
+        if card.city() is some(city) {
+          <small>"{city.title}, {latitude_text(city.latitude)}"</small>" "
+        }
+      </span>
       match card.outcome {
         :found(_, paws) => <Paws count={paws}/>
         :given_up(_) => <i>"Given up"</i>

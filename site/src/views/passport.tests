@@ -1,6 +1,9 @@
+import json
 import test_tabs { BrowserTab, css, open_blank_tab, open_tab, role }
 import ../helpers { ask_at, dials_of, hex, mark_at, pin_miso, pinned_in, set_dials, text_of }
+import ../rules/casebook { Casebook }
 import ../rules/cities { City }
+import ../rules/deal { cat_count, city_of }
 
 with test_tabs
 
@@ -151,4 +154,61 @@ test "an open list follows the moves that are made in another tab" {
   give_up_on(player, 2)
   expect cards_in(reader) == ["No. 2, Magellan Darwin, 12°S Given up"]
   expect pins_at(reader, [:darwin]) == ["hollow"]
+}
+
+// Every tenth cat is still being looked for, and the rest have been given up on.
+fn open_full_list(width: Int, height: Int) -> BrowserTab {
+  var book = Casebook()
+  for number in reverse 1..=cat_count {
+    book.change(number, it => if number % 10 == 0 { it.ask(0) } else { it.give_up() })
+  }
+
+  tab = open_blank_tab()
+  tab.resize(width, height)
+  tab.store(:local, "cases", json.encode(book))
+  tab.visit("/")
+  tab.click("0 found")
+  tab
+}
+
+test "with all 999 cats, a phone draws only a few cards, and scrolling reaches each in turn" {
+  set_time_limit(240s)
+  tab = open_full_list(360, 680)
+  var seen = List<Int>()
+  for _ in 0..150 {
+    drawn = numbers_in(tab)
+    expect drawn.size < 40 and Set.of(drawn).size == drawn.size
+    expect not tab.overflows_horizontally(css("dialog, .cards a"))
+    seen.append(drawn.filter(it => not seen.has(it)))
+    if drawn.has(990) { break }
+    tab.scroll_by(role(:dialog), 0.0, 600.0)
+  }
+
+  var expected = List<Int>()
+  for latitude in reverse -90..=90 {
+    for number in 1..=cat_count {
+      if number % 10 != 0 and city_of(number).latitude == latitude { expected.push(number) }
+    }
+  }
+
+  for number in 10..=cat_count by 10 { expected.push(number) }
+  expect seen == expected
+}
+
+test "a full list opens at its top, with Close in sight and clear of each card that Tab reaches" {
+  set_time_limit(120s)
+  (width, height) = each((1280, 800), (360, 680))
+  tab = open_full_list(width, height)
+  (box, footer) = (tab.bounding_box(role(:dialog)), tab.bounding_box(css("dialog footer")))
+  expect box.x >= 0.0 and box.x + box.width <= F64(width) and box.y + box.height <= F64(height)
+  expect tab.bounding_box(css("dialog h2")).overlaps(box)
+    and tab.bounding_box("Close").overlaps(box)
+  for _ in 0..20 {
+    tab.press("tab")
+    expect not tab.bounding_box(css(".cards :focus")).overlaps(footer)
+  }
+
+  // Tromsø has 15 cards, so the twentieth is Rovaniemi's fifth.
+  tab.press("enter")
+  expect tab.count(role(:dialog)) == 0 and text_of(tab, "header .muted") == "No. 298, Halley"
 }
