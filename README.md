@@ -64,6 +64,8 @@ Looking at the list is free, and changes no case, dial or pinned mark.
   no pin, and it comes after the cards that have a city, in order of number. Any of those would
   give the latitude away for free, even a place between two other cards.
 
+The cards are in one column, and only those near the window are drawn, so a full list opens at once.
+
 ## The rules that it keeps
 
 ### Proved
@@ -113,6 +115,11 @@ Each proof is about the calls that return, and none says that the sun's formula 
   these moves are only tested.
 - **Pinning a mark makes no move in the case,** so it costs no clue. That the dials' turns don't
   either is only tested.
+- **Every cat that's been begun has exactly one card, and no other cat has any.** Each card has its
+  own case's outcome and paws, and the city that the cat is dealt. The cards run from north to south,
+  and then by number. An open case's card has no city, and its place goes by its number alone. The
+  map's pins are just the cities on the cards, and are solid just where a cat was found. That the
+  page draws those cards and pins, and their wording, are only tested.
 - **A day's track has every nap and no other,** in order, and the year has the track of each day.
 - **The page gives up on a cat only after a yes** to a question. That it's the same cat that was
   asked about is only tested. This proof assumes Stet's experimental model of a page.
@@ -144,6 +151,9 @@ Each proof is about the calls that return, and none says that the sun's formula 
 - That the window is aimed as well as any of its 360 degrees, and that each move with a pin goes
   where a slow model goes, for generated marks. The sun's height, the shading, and when the pin
   comes out are tried on the page.
+- **That looking at the list changes no case, dial or pinned mark.** The save is compared before and
+  after, on closing the list and on going to a cat by its card.
+- That the list fits a phone, and that scrolling reaches all 999 cards, in order.
 - That the marks' times run into neither each other nor the hour numbers.
 - That the chart finds the real latitude and date, for generated cats and marks. That its best fit
   is a right answer is tried for the first 60 cats, with three marks that span the day's naps. With
@@ -177,7 +187,7 @@ their temperate names, even in the tropics.
   which is refused. The right answer can still be set on the dials, and wins.
 - **Sliding the latitude doesn't always land the other rings.** The date that follows is the best
   for the pin alone, so the player may have to try the other dates that hold. With one pair of marks
-  for each of the first 150 cats, 9 needed that.
+  for each of the first 150 cats, 9 needed that. The coach says that the date may need turning too.
 - **Where marks crowd together, some labels are left out.** A time moves aside, with a line to its
   mark, and is dropped if there's no room nearby. An hour's number gives way to the times.
 
@@ -185,7 +195,8 @@ their temperate names, even in the tropics.
 
 It's all in site/src.
 
-- rules/ has the sun, the room, dealing, judging, ruling out and pinning, with no vars or views.
+- rules/ has the sun, the room, dealing, judging, ruling out, pinning and the list's cards, with no
+  vars or views.
 - art/ paints the canvases.
 - game.stet and dials.stet have the page's state, and views/ has its parts.
 
