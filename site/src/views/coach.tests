@@ -181,7 +181,7 @@ test "a question or a chart that's left open isn't carried over to another cat" 
   find_miso(tab)
   tab.visit("/?cat=3")
   tab.click("1 found")
-  tab.click(css(".found a"))
+  tab.click(css(".cards a"))
   tab.click("Next cat")
   mark_at(tab, 180)
   tab.click(each("Give up", "Chart (+1 clue)"))
