@@ -70,59 +70,79 @@ The cards are in one column, and only those near the window are drawn, so a full
 
 ### Proved
 
-Each proof is about the calls that return, and none says that the sun's formula is right.
+These are proofs about the game's rules, and they share three gaps. Each of these is only tested:
+
+- **The geometry:** where the sun is, where its beam lands, and how far that is from a mark.
+- **The page:** that a click or a key makes the move that's meant and no other, and that the page
+  draws and words the result rightly. REVIEWS.md has a double click that turns a dial by mistake.
+- **Saving.** Two tabs that save at the same instant can lose a move.
+
+The proofs also don't say that the code always finishes.
+
+**The room**
+
+- **The cat is at the middle of the beam** whenever that's on the floor and at least 15 cm from every
+  wall, and otherwise it's out.
+- **A snapshot and the model are painted with the same sun,** given the same home and minute.
+- **A room with under four hours of naps is never dealt.** Each is at its city's latitude, and has
+  the cat in at the time on its postcard.
+- **No cat naps before 04:00 or after 20:00,** in any home.
+- **A day's track has every nap and no other,** in order, and the year has the track of each day.
+
+**Answers and clues**
 
 - **Any answer with practically the same track is accepted, and no other.** That means that at every
   minute when either room has a cat on its floor, the middle of the other's beam is within 10 cm of
-  it. The true home always passes, and so does the twin date on the other side of the solstice. A
-  model in which the cat never lies down always fails.
-- **A room with under four hours of naps is never dealt.** Each comes with a time at which the cat
-  is in, for its postcard, and is at its city's latitude.
-- **The cat is at the middle of the beam** whenever that's on the floor and at least 15 cm from every
-  wall, and otherwise it's out.
-- **A snapshot and the model are painted with the same sun,** given the same home and minute. That
-  the page gives them the right ones, and what the paint looks like, is only tested.
-- **No cat naps before 04:00 or after 20:00,** in any home. That the clock's slider reaches those
-  times is only tested.
+  it. The true home always passes, and so does its twin. A model in which the cat never lies down
+  always fails. A home that's far from the truth can pass too (see "Its limits").
 - **An open case is charged one clue for a new snapshot, a new wrong answer or the first use of the
-  chart,** and nothing for a repeat, a mark, a right answer or giving up. Each move changes only its
-  own part of the case, and a mark only its own snapshot. A solved case earns three paws for up to
-  two clues, two for up to four and otherwise one, and no other case earns any.
-- **Nobody pays again for a wrong answer or its twin,** and the coach says the same of both. That
-  the button is disabled, and that an old save which paid for both keeps its count, are only tested.
-- **An answer that would be accepted is never ruled out,** by a snapshot or by a wrong answer. That
-  takes a save's wrong answers on trust, so it doesn't cover one that's been edited by hand.
-- **No move changes a case that's over, or another cat's case.** No case is dropped from the
-  casebook, and no cat has two. That the casebook keeps a move is proved for a snapshot, and only
-  tested for the others. The next cat, and the one that's resumed, has an open case if any cat has.
+  chart,** and nothing for a repeat, a mark, a right answer or giving up.
+- **Nobody pays again for a wrong answer or its twin,** and the coach says the same of both.
+- **A solved case earns three paws for up to two clues,** two for up to four and otherwise one. No
+  other case earns any.
+- **An answer that would be accepted is never ruled out,** by a snapshot or by a wrong answer, unless
+  the save's wrong answers have been edited by hand.
+
+**Cases**
+
+- **No move changes a case that's over, or another cat's case.** Each changes only its own part of
+  the case, and a mark only its own snapshot. No move drops a case, and no cat has two. That a move
+  is then recorded is proved for a snapshot, and only tested for the other moves.
+- **The next cat, and the one that's resumed, is never one whose case is over,** unless all 999 are.
   A case that's been begun and not finished is resumed before any new cat.
-- **The coach and the chart give nothing away.** Two homes that show the same in the player's
-  snapshots get the same advice and the same chart. While the dials are on a wrong answer that's
-  been paid for, or its twin, the coach may also tell one time at which that answer is over 10 cm
-  out, and whether the cat is in then. That the rest of the page keeps the secret is only tested.
-- **The coach's advice is true.** It points out a missing or stray mark first, and then always has a
-  reason for a wrong answer. It says that a model fits only if the gap to every mark is 3 cm or less.
-  It asks "Is this the place?" only if no snapshot rules that model out, and otherwise names the
-  earliest that does. Measuring a gap, and the advice's wording, are only tested.
-- **The chart finds every latitude and date whose gaps are 12 cm or less, and no others,** best
-  first. That's with the window turned as the chart picks, and with one date for each pair of twins.
-  It then leaves out just those that are ruled out. That it turns the window well, and so finds the
-  real home, is only tested, and so is what it paints and what a click picks.
-- **Each move with a pin in leaves the beam 3 cm off it or less,** and the pin showing. The latitude
-  goes to the nearest that holds, or the next for a step, and so does the date when it's turned. A
-  mark is refused only if nothing holds it. All of that takes the aiming of the window on trust, to
-  say what holds. The aiming, which date follows the latitude, and that the page's controls make
-  these moves are only tested.
-- **Pinning a mark makes no move in the case,** so it costs no clue. That the dials' turns don't
-  either is only tested.
-- **Every cat that's been begun has exactly one card, and no other cat has any.** Each card has its
-  own case's outcome and paws, and the city that the cat is dealt. The cards run from north to south,
-  and then by number. An open case's card has no city, and its place goes by its number alone. The
-  map's pins are just the cities on the cards, and are solid just where a cat was found. That the
-  page draws those cards and pins, and their wording, are only tested.
-- **A day's track has every nap and no other,** in order, and the year has the track of each day.
 - **The page gives up on a cat only after a yes** to a question. That it's the same cat that was
   asked about is only tested. This proof assumes Stet's experimental model of a page.
+
+**The coach and the chart**
+
+- **They give nothing away.** Two homes that look the same in the player's snapshots get the same
+  advice and the same chart. The exception is a wrong answer that's been paid for, or its twin: the
+  coach may tell one time at which it's over 10 cm out, and whether the cat is in then.
+- **What the coach says of the marks and the model is true.** It points out a missing or stray mark
+  first, and then always has a reason for a wrong answer. It says that a model fits only if the gap
+  to every mark is 3 cm or less. It asks "Is this the place?" only if no snapshot rules that model
+  out, and otherwise names the earliest that does. Its hints on what to try next may not work, and a
+  model that fits can still be refused.
+- **The chart tries every latitude and date, each with one direction for the window.** It keeps just
+  those that are within 12 cm of every mark and aren't ruled out, best first, with one date standing
+  for each pair of twins. That it picks a good direction, and so finds the real home, is only tested.
+
+**Pinning**
+
+- **Pinning a mark makes no move in the case,** so it costs no clue.
+- **Each move with a pin in leaves the beam 3 cm off the mark or less,** and the pin showing.
+- **The latitude or date that's turned goes to the nearest that holds,** or to the next for a step. A
+  mark is refused only if nothing holds it. Finding which settings hold, by aiming the window, is only
+  tested, and so is which date follows the latitude.
+
+**Your cats**
+
+- **Every cat that's been begun has exactly one card, and no other cat has any.** A card has its own
+  case's outcome and paws, and its own cat's city once the case is over.
+- **The cards with a city run from north to south,** and then by number.
+- **An open case's card has no city,** and comes after those, by number. A player can still work the
+  city out from other cards, since the cities repeat every 59 cats.
+- **The map's pins are just the cities on the cards,** and are solid just where a cat was found.
 
 ### Checked as it runs
 
@@ -158,6 +178,8 @@ Each proof is about the calls that return, and none says that the sun's formula 
 - That the chart finds the real latitude and date, for generated cats and marks. That its best fit
   is a right answer is tried for the first 60 cats, with three marks that span the day's naps. With
   fewer marks, or closer ones, it can be wrong.
+- That the clock's slider reaches 04:00 and 20:00, that turning the dials costs no clue, that a
+  wrong answer's button is disabled, and that an old save which paid for a twin keeps its count.
 - That a click anywhere on the cat marks it, and that a reload or Back stays with the same cat.
 - The year's figures, saving (with old saves, two tabs and full storage), the notice of a save that
   can't be read, and what the page draws or does with a click.
