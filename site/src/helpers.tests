@@ -1,6 +1,6 @@
 // Steps and questions that the page tests share. The first cat, Miso, lives at 39°N on 14
 // September, behind a window that faces 187°.
-import test_tabs { BrowserTab, TestColor, css, role }
+import test_tabs { BrowserTab, TestColor, css, open_blank_tab, role }
 import ./art/camera { on_floor }
 import ./art/pen { Point }
 import ./rules/room { Spot }
@@ -71,4 +71,52 @@ pub fn pinned_in(tab: BrowserTab) -> Text { text_of(tab, ".album .pinned b") }
 pub fn pin_miso(tab: BrowserTab) {
   for minute in [0, 180] { mark_at(tab, minute) }
   tab.click("Pin 12:00")
+}
+
+// Miso's page, in a window of this size. One that's under 520 pixels wide is a phone's.
+pub fn open_sized(width: Int, height: Int) -> BrowserTab {
+  tab = open_blank_tab()
+  if width < 520 { tab.add_touch_screen() }
+  tab.resize(width, height)
+  tab.visit("/")
+  tab
+}
+
+pub fn scroll_page(tab: BrowserTab, down: F64) {
+  tab.scroll_by(css(".clues"), 0.0, down)
+}
+
+pub fn scroll_to_foot(tab: BrowserTab) { scroll_page(tab, 5000.0) }
+
+pub fn middle_of(tab: BrowserTab, target: Str) -> Point {
+  box = tab.bounding_box(target)
+  Point(box.x + box.width / 2.0, box.y + box.height / 2.0)
+}
+
+fn on_page(tab: BrowserTab, on_screen: Point) -> Point {
+  page = tab.bounding_box(css("html"))
+  on_screen - Point(page.x, page.y)
+}
+
+// These go to a place on the screen, as a hand does, whatever has come to be there.
+pub fn point_to(tab: BrowserTab, place: Point) {
+  Point { x, y } = on_page(tab, place)
+  tab.point_at(css("html"), x, y)
+}
+
+pub type Hand = mouse | finger
+
+pub fn press_at(tab: BrowserTab, hand: Hand, place: Point) {
+  match hand {
+    :mouse => {
+      point_to(tab, place)
+      tab.pointer_down()
+      tab.pointer_up()
+    }
+    :finger => {
+      Point { x, y } = on_page(tab, place)
+      tab.finger_down(css("html"), x, y)
+      tab.finger_up()
+    }
+  }
 }
