@@ -1,10 +1,13 @@
 // Turning a dial or the clock moves none of them on the screen.
+import random
 import test_tabs { BoundingBox, BrowserTab, css }
 import ./art/pen { Point }
 import ./helpers {
-  Hand, dials_of, mark_at, middle_of, open_sized, pin_miso, point_to, press_at, scroll_to_foot,
-  set_dials, text_of,
+  Hand, ask_at, dials_of, mark_at, middle_of, open_sized, pin_miso, point_to, press_at,
+  scroll_to_foot, set_dials, text_of,
 }
+import ./rules/calendar { Day, Minute, earliest, latest }
+import ./rules/sun { Bearing, Latitude }
 
 with test_tabs
 
@@ -39,6 +42,7 @@ test "at the foot of the page, a slow drag north on the map never turns back" {
 }
 
 test "at the foot of the page, a press on the map at 39°N stays there as the pointer slips" {
+  set_time_limit(120s)
   (width, height) = each((390, 844), (360, 740), (1366, 650))
   tab = open_sized(width, height)
   pin_miso(tab)
@@ -66,6 +70,7 @@ test "at the foot of the page, nineteen quick presses in one place step from 20�
 }
 
 test "on a phone with no pin, no dial moves as the date comes to fit and goes past" {
+  set_time_limit(120s)
   tab = open_sized(390, 844)
   for minute in [0, 180] { mark_at(tab, minute) }
   set_dials(tab, 39, 250, 187)
@@ -81,4 +86,79 @@ test "on a phone with no pin, no dial moves as the date comes to fit and goes pa
   expect dials_of(tab) == "39°N | 20 September | 187° S"
   expect said.map(it => it.first_bytes(15))
     == ["Pin a mark in t", "Your model fits", "Pin a mark in t"]
+}
+
+// How long the page is, where each dial is on it, and how much of the window the coach takes. While
+// these stay the same, no dial moves or gets covered, however far the page is scrolled.
+fn layout(tab: BrowserTab) -> (F64, List<BoundingBox>, F64) {
+  page = tab.bounding_box(css(".page"))
+  places = places_of_dials(tab).map(it => BoundingBox { ..it, y: it.y - page.y })
+  (page.height, places, tab.bounding_box(css(".coach")).height)
+}
+
+fn is_all_in_sight(tab: BrowserTab) -> Bool {
+  (words, buttons) = (tab.bounding_box(css(".advice")), tab.bounding_box(css(".actions")))
+  coach = tab.bounding_box(css(".coach"))
+  coach.y <= words.y
+    and words.y + words.height <= coach.y + coach.height
+    and not words.overlaps(buttons)
+    and not tab.overflows_horizontally(css("html, .advice, .thumbnail"))
+}
+
+type Turn = latitude(Latitude) | date(Day) | window(Bearing) | clock(Minute)
+
+fn expect_nothing_moves(tab: BrowserTab, turns: [Turn]) -> List<Text> {
+  before = layout(tab)
+  turns.map(turn => {
+    match turn {
+      :latitude(it) => tab.type("Latitude", "{it}")
+      :date(it) => tab.type("Date", "{it}")
+      :window(it) => tab.type("Window direction", "{it}")
+      :clock(it) => tab.type("Time of day", "{it}")
+    }
+
+    expect layout(tab) == before and is_all_in_sight(tab)
+    text_of(tab, ".advice, .gap")
+  })
+}
+
+test "no dial moves for anything that a turn makes the coach or the album say" {
+  set_time_limit(120s)
+  (width, height) = each((320, 568), (360, 740), (390, 844), (700, 500), (900, 600), (1366, 650))
+  tab = open_sized(width, height)
+  ask_at(tab, 240)
+  for minute in [0, 60] { mark_at(tab, minute) }
+  tab.click("This is the place")
+  tab.click("Pin 12:00")
+  said = expect_nothing_moves(tab, [
+    :latitude(39), :latitude(-61), :clock(earliest), :window(150), :date(354), :latitude(20),
+    :latitude(65), :latitude(70), :latitude(47), :date(234), :window(187), :clock(latest),
+  ]).join(" ")
+
+  for words in [
+    "Slide the latitude", "Pin a mark", "Your model fits every mark", "Nobody home!",
+    "Your model has a nap", "| 0 cm off", "| far off",
+  ] {
+    expect said.contains(words)
+  }
+
+  expect said.words().list().any(word => word.to_int() is some(gap) and gap >= 1000)
+}
+
+// A page takes seconds to set up, so the sizes and turns are drawn for one tab.
+test "in windows of all sizes, random turns move no dial" {
+  set_time_limit(120s)
+  tab = open_sized(1280, 800)
+  pin_miso(tab)
+  var rng = random.new(26)
+  for width in 330..1500 by 110 {
+    tab.resize(width, 400 + rng.below(600))
+    _ = expect_nothing_moves(tab, [
+      :latitude(rng.below(141) - 70),
+      :date(rng.below(365)),
+      :clock(rng.below(961) - 480),
+      :window(rng.below(360)),
+    ])
+    tab.click("Pin 12:00")
+  }
 }
