@@ -66,6 +66,13 @@ Looking at the list is free, and changes no case, dial or pinned mark.
 
 The cards are in one column, and only those near the window are drawn, so a full list opens at once.
 
+## The controls
+
+A dial, the pin or a mark changes only by what the player aimed at it.
+
+- **Turning a dial or the clock moves none of them on the screen.** In an open case the coach always
+  takes the room of its longest advice, and each gap in the album that of the longest gap.
+
 ## The rules that it keeps
 
 ### Proved

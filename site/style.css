@@ -35,7 +35,7 @@ main { display: grid; grid-template-columns: repeat(2, minmax(0, 1fr)); align-co
 .pane { display: flex; flex-direction: column; gap: 0.75rem }
 
 /* The coach sticks to the foot of the window, so a control that gets the focus has to clear it. */
-main :is(button, input) { scroll-margin-bottom: 9rem }
+main :is(button, input) { scroll-margin-bottom: 10rem }
 
 /* A stage is a picture of a room, with a tag in its corner. */
 .stage {
@@ -68,10 +68,10 @@ dialog.roomy { width: 42rem }
 dialog.roomy[open] { display: grid; gap: 0.9rem; grid-auto-rows: max-content }
 dialog.roomy > * { margin: 0 }
 dialog h2 { color: var(--gold); font-size: 1.5rem }
-.toasts { --toasts-inset: auto 1rem 6rem auto }
+.toasts { --toasts-inset: auto 1rem 7rem auto }
 
 @media (width < 860px) {
   .page { max-width: 620px }
   main { grid-template-columns: minmax(0, 1fr) }
-  .toasts { --toasts-inset: auto 1rem 9rem auto }
+  .toasts { --toasts-inset: auto 1rem 10rem auto }
 }

@@ -9,6 +9,11 @@ import ../game
 import ../rules/advice { Advice, advise }
 import ../rules/calendar { clock_text }
 import ./chart_dialog { ChartDialog }
+import ./steady { Steady }
+
+// This is the longest advice by far, so a coach that has room for it has room for any.
+const how_to_slide = "Slide the latitude until the other rings land on their crosses. "
+  + "The date may need turning too. A ring is the model's sunbeam at that time."
 
 pub view Coach() {
   live is_refused = game.case.is_open() and game.case.has_refused(dials.home)
@@ -16,9 +21,11 @@ pub view Coach() {
   <footer class="coach" class.refused={@is_refused}>
     <p class="reading clues"><small>"Clues used"</small>" "<b>"{game.case.clues()}"</b></p>
     <p class="advice" role="status">
-      if @is_refused { <b>"Nobody home! "</b> }
       match game.case.status {
-        :open => "{wording(advise(game.puzzle.home, game.case, dials.home))}"
+        :open => <Steady longest={how_to_slide}>
+          if @is_refused { <b>"Nobody home! "</b> }
+          "{wording(advise(game.puzzle.home, game.case, dials.home))}"
+        </Steady>
         :solved(_) => "You found {game.name} with {game.case.clues().with_noun("clue", "clues")}!"
         :given_up => "{game.name} slept through the whole search."
       }
@@ -72,7 +79,7 @@ fn wording(advice: Advice) -> Text {
       "Many homes fit one mark. A second snapshot, hours from the first, will narrow them down."
     :turn_dials if dials.pinned is none =>
       "Pin a mark in the album, for free. The model's sunbeam will then stay on it as you search."
-    :turn_dials => "Slide the latitude until the other rings land on their crosses. The date may need turning too. A ring is the model's sunbeam at that time."
+    :turn_dials => how_to_slide
     :ruled_out_at(minute) => "Your model has a nap at {clock_text(minute)}, but your snapshot shows that {game.name} was out."
     :answer => "Your model fits every mark. Is this the place?"
     :refused_for_marks => "Your model doesn't fit all of your marks yet."

@@ -53,7 +53,7 @@
 .pinned .pin { border: 2px solid var(--gold); background: var(--ink); color: var(--gold) }
 .pinned .gap.snug { color: #0f5a2e }
 .album li:has([aria-pressed="true"]) { box-shadow: 0 0 0 2px var(--background), 0 0 0 4px var(--gold) }
-.gap { color: #b3352a; font-weight: 600 }
+.gap { margin-left: auto; color: #b3352a; font-weight: 600; font-variant-numeric: tabular-nums; text-align: right }
 .gap.snug { color: #17753f }
 .blank {
   display: grid;

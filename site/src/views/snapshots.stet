@@ -9,9 +9,10 @@ import ../game
 import ../rules/calendar { Minute, clock_text, earliest, latest }
 import ../rules/case { Snapshot }
 import ../rules/fit { Mark, gap, is_snug }
-import ../rules/room { nap_at }
+import ../rules/room { nap_at, reach }
 import ./picture { Picture, pointer_in }
 import ./slider { Slider }
+import ./steady { Steady }
 
 pub view Snapshots() {
   <section class="pane" aria-label="Snapshots">
@@ -136,7 +137,9 @@ view Fit(snapshot: Snapshot) {
   if snapshot.mark is some(spot) {
     mark = Mark { minute: snapshot.minute, spot }
     <span class="gap" class.snug={is_snug(dials.home, [mark])}>
-      if gap(dials.home, mark) is some(length) { "{length} cm off" } else { "far off" }
+      <Steady longest="{reach} cm off">
+        if gap(dials.home, mark) is some(length) { "{length} cm off" } else { "far off" }
+      </Steady>
     </span>
   } else if nap_at(game.puzzle.home, snapshot.minute) is none {
     <span>"no cat"</span>

@@ -1,0 +1,3 @@
+.steady { display: grid; align-items: center }
+.steady::before { content: attr(data-longest); visibility: hidden }
+.steady::before, .steady > span { grid-area: 1 / 1 }
