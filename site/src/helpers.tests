@@ -120,3 +120,15 @@ pub fn press_at(tab: BrowserTab, hand: Hand, place: Point) {
     }
   }
 }
+
+// A finger comes down on a point of the target, goes by these offsets on the screen, and lifts.
+pub fn swipe(tab: BrowserTab, target: Str, from: Point, offsets: [Point]) {
+  start = tab.bounding_box(target)
+  tab.finger_down(target, from.x, from.y)
+  for offset in offsets {
+    now = tab.bounding_box(target)
+    tab.finger_move(target, from.x + offset.x + start.x - now.x, from.y + offset.y + start.y - now.y)
+  }
+
+  tab.finger_up()
+}
