@@ -132,3 +132,8 @@ pub fn swipe(tab: BrowserTab, target: Str, from: Point, offsets: [Point]) {
 
   tab.finger_up()
 }
+
+// All that the page shows, and all that it has saved.
+pub fn everything(tab: BrowserTab) -> (Text, Text?, Text?) {
+  (tab.screen(), tab.stored(:local, "cases"), tab.stored(:local, "dials"))
+}

@@ -43,6 +43,18 @@ test "a touch that's interrupted lets go of the dial" {
   expect before.ends_with("March") and reading(tab, "date") == before
 }
 
+test "a dial that's being dragged doesn't turn as the wheel scrolls the page under the pointer" {
+  dial = each("latitude", "date", "window")
+  tab = open_tab("/")
+  tab.resize(1366, 600)
+  point_at_dial(tab, dial, 0.8, 0.3)
+  tab.pointer_down()
+  point_at_dial(tab, dial, 0.5, 0.2)
+  (before, top) = (dials_of(tab), tab.bounding_box(css("html")).y)
+  tab.scroll_by(css(".{dial} .face"), 0.0, 30.0)
+  expect tab.bounding_box(css("html")).y != top and dials_of(tab) == before
+}
+
 test "the year and the compass go on round past their ends, and outlast a reload" {
   tab = open_tab("/")
   tab.type("Date", "364")
