@@ -72,6 +72,9 @@ A dial, the pin or a mark changes only by what the player aimed at it.
 
 - **Turning a dial or the clock moves none of them on the screen.** In an open case the coach always
   takes the room of its longest advice, and each gap in the album that of the longest gap.
+- **Scrolling sets nothing.** A finger sets a slider as it lifts, or once it has gone over 16 px, more
+  along it than across. A touch that scrolls the page or is interrupted leaves it alone. A drag
+  on a dial's picture goes by where that was when it was pressed, even if the page then scrolls.
 
 ## The rules that it keeps
 

@@ -109,19 +109,28 @@ view WindowDial() {
   </div>
 }
 
+// `corner` is where the face was on the screen when the pointer took hold of it. A drag is measured
+// from there, so that the dial doesn't turn if the page scrolls under the pointer.
+data Grip { pointer: Int, corner: Point }
+
 view Face(width: F64 = wheels.size, on.paint: Pen, on.turn: Point) {
-  var held_by: Int? = none
+  var grip: Grip? = none
 
   <div
     class="face"
     on.pointerdown={
       if event.button != 0 { return }
-      @held_by = event.id
+      corner = Point(event.client_x - event.x, event.client_y - event.y)
+      @grip = Grip { pointer: event.id, corner }
       on.turn(pointer_in(event, width))
     }
-    on.pointermove={if @held_by == event.id { on.turn(pointer_in(event, width)) }}
-    on.pointerup={@held_by = none}
-    on.pointercancel={@held_by = none}
+    on.pointermove={
+      if @grip is some(grip) and grip.pointer == event.id {
+        on.turn((Point(event.client_x, event.client_y) - grip.corner) * (width / event.width))
+      }
+    }
+    on.pointerup={@grip = none}
+    on.pointercancel={@grip = none}
   >
     <Picture
       scene={(dials.home, dials.pinned, game.minute, game.case.is_open())}

@@ -1,3 +1,3 @@
 .slider { display: flex; align-items: center; gap: 2px }
-input { flex: 1; width: 0; min-width: 0 }
+.track { flex: 1; width: 0; min-width: 0 }
 button { flex: none; touch-action: manipulation }

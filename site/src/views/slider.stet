@@ -1,5 +1,6 @@
 import icons { Icon }
 import ../rules/sliding { Step }
+import ./range { Range }
 
 // A slider with a button at each end for single steps. On one that `wraps`, as a year or a compass
 // does, the buttons go on round past the ends. One that `has_gaps` can't rest at every setting, so
@@ -38,14 +39,14 @@ pub view Slider(
     <button class="ghost icon small" aria-label={less} on.click={step(:back)}>
       <Icon name={icons.minus}/>
     </button>
-    <input
-      type="range"
+    <Range
+      class="track"
       aria-label={label}
       aria-valuetext={reading}
       min={low}
       max={high}
-      value={setting}
-      on.input={on.set(value)}
+      setting={setting}
+      on.set={on.set(value)}
       on.keydown={press(event)}
     />
     <button class="ghost icon small" aria-label={more} on.click={step(:forward)}>

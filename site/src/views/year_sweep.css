@@ -3,7 +3,7 @@
 /* The slider lies unseen over the strip, which shows its position. A thumb's middle stops short of
    the slider's ends, so the slider is longer than the strip by one thumb. */
 .strip { --thumb: 1rem; position: relative; overflow: clip; border-radius: 6px }
-.strip input {
+.winder {
   position: absolute;
   inset: 0 calc(var(--thumb) / -2);
   width: calc(100% + var(--thumb));
@@ -13,8 +13,8 @@
   opacity: 0;
   cursor: ew-resize;
 }
-.strip input::-webkit-slider-thumb { box-sizing: border-box; width: var(--thumb) }
-.strip input::-moz-range-thumb { box-sizing: border-box; width: var(--thumb) }
+.winder::-webkit-slider-thumb { box-sizing: border-box; width: var(--thumb) }
+.winder::-moz-range-thumb { box-sizing: border-box; width: var(--thumb) }
 .strip:has(:focus-visible) { outline: 2px solid var(--gold); outline-offset: 2px }
 
 @media (width < 520px) {

@@ -5,6 +5,7 @@ import ../game
 import ../rules/calendar { Day, date_text, days_in_year }
 import ../rules/year { total_hours, year_of }
 import ./picture { Picture }
+import ./range { Range }
 
 const last_day = days_in_year - 1
 const milliseconds_a_day = 45.0
@@ -66,13 +67,16 @@ pub view YearSweep() {
         aria-label="The hours of each day's naps"
         on.paint={paint_strip(value, @days, @today)}
       />
-      <input
-        type="range"
+      <Range
+        class="winder"
         aria-label="Day of the year"
         aria-valuetext={date_text(@today)}
         max={last_day}
-        value={edit @today}
-        on.input={@is_playing = false}
+        setting={@today}
+        on.set={
+          @today = value
+          @is_playing = false
+        }
       />
     </div>
     <p class="reading total">
