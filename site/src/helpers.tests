@@ -93,15 +93,17 @@ pub fn middle_of(tab: BrowserTab, target: Str) -> Point {
   Point(box.x + box.width / 2.0, box.y + box.height / 2.0)
 }
 
-fn on_page(tab: BrowserTab, on_screen: Point) -> Point {
-  page = tab.bounding_box(css("html"))
-  on_screen - Point(page.x, page.y)
+// A step names a point of an element, and an open dialog is all that it can reach.
+fn in_front(tab: BrowserTab, on_screen: Point) -> (Text, Point) {
+  front = css(if tab.count(css("dialog[open]")) == 0 { "html" } else { "dialog[open]" })
+  box = tab.bounding_box(front)
+  (front, on_screen - Point(box.x, box.y))
 }
 
 // These go to a place on the screen, as a hand does, whatever has come to be there.
 pub fn point_to(tab: BrowserTab, place: Point) {
-  Point { x, y } = on_page(tab, place)
-  tab.point_at(css("html"), x, y)
+  (front, point) = in_front(tab, place)
+  tab.point_at(front, point.x, point.y)
 }
 
 pub type Hand = mouse | finger
@@ -114,8 +116,8 @@ pub fn press_at(tab: BrowserTab, hand: Hand, place: Point) {
       tab.pointer_up()
     }
     :finger => {
-      Point { x, y } = on_page(tab, place)
-      tab.finger_down(css("html"), x, y)
+      (front, point) = in_front(tab, place)
+      tab.finger_down(front, point.x, point.y)
       tab.finger_up()
     }
   }
