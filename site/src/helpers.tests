@@ -82,9 +82,7 @@ pub fn open_sized(width: Int, height: Int) -> BrowserTab {
   tab
 }
 
-pub fn scroll_page(tab: BrowserTab, down: F64) {
-  tab.scroll_by(css(".clues"), 0.0, down)
-}
+pub fn scroll_page(tab: BrowserTab, down: F64) { tab.scroll_by(css(".clues"), 0.0, down) }
 
 pub fn scroll_to_foot(tab: BrowserTab) { scroll_page(tab, 5000.0) }
 
@@ -129,7 +127,11 @@ pub fn swipe(tab: BrowserTab, target: Str, from: Point, offsets: [Point]) {
   tab.finger_down(target, from.x, from.y)
   for offset in offsets {
     now = tab.bounding_box(target)
-    tab.finger_move(target, from.x + offset.x + start.x - now.x, from.y + offset.y + start.y - now.y)
+    tab.finger_move(
+      target,
+      from.x + offset.x + start.x - now.x,
+      from.y + offset.y + start.y - now.y,
+    )
   }
 
   tab.finger_up()
