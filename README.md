@@ -75,6 +75,9 @@ A dial, the pin or a mark changes only by what the player aimed at it.
 - **Scrolling sets nothing.** A finger sets a slider as it lifts, or once it has gone over 16 px, more
   along it than across. A touch that scrolls the page or is interrupted leaves it alone. A drag
   on a dial's picture goes by where that was when it was pressed, even if the page then scrolls.
+- **A double click or tap doesn't reach what its first half uncovers.** For half a second, a press
+  within 30 px of the last is dropped if something else has come to be where that one landed, as when
+  a dialog has closed or the page has scrolled. Quick presses on one button all count.
 
 ## The rules that it keeps
 
@@ -84,7 +87,7 @@ These are proofs about the game's rules, and they share three gaps. Each of thes
 
 - **The geometry:** where the sun is, where its beam lands, and how far that is from a mark.
 - **The page:** that a click or a key makes the move that's meant and no other, and that the page
-  draws and words the result rightly. REVIEWS.md has a double click that turns a dial by mistake.
+  draws and words the result rightly.
 - **Saving.** Two tabs that save at the same instant can lose a move.
 
 The proofs also don't say that the code always finishes.

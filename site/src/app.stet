@@ -4,6 +4,7 @@ import widgets/dialog
 import widgets/toasts
 import ./game
 import ./rules/case { Case }
+import ./second_press
 import ./views/coach { Coach }
 import ./views/ending { Ending }
 import ./views/help { Help }

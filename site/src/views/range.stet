@@ -4,7 +4,7 @@ import ../art/pen { Point }
 // Once a finger has gone this many pixels, a browser has made up its mind whether to scroll.
 const slop = 16.0
 
-// A finger that may yet scroll the page. `offered` is the setting that the browser has put under it.
+// A finger that may yet scroll the page. `offered` is the setting that the browser would make.
 data Finger { start: Point, offered: Int? = none }
 
 // A range input that a touch sets only by a tap, or by a drag along it. Left to itself, a browser
