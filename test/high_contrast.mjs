@@ -2,54 +2,7 @@
 // Reads the screen with forced colors on, as in Windows' contrast themes.
 import assert from "node:assert/strict"
 import { test } from "node:test"
-import { withTab } from "./support/chromium.mjs"
-
-function contrast(shades) {
-  const sorted = shades.toSorted((a, b) => a - b)
-  return (sorted.at(-1) + 0.05) / (sorted[0] + 0.05)
-}
-
-// Each text inside the matches, and whether it has the contrast that WCAG asks for. A disabled
-// button is meant to be faint.
-async function textsIn(tab, selector) {
-  const texts = await tab.run(selector => [...document.querySelectorAll(selector)].flatMap(root => {
-    const walker = document.createTreeWalker(root, NodeFilter.SHOW_TEXT), found = []
-    while (walker.nextNode()) {
-      const node = walker.currentNode, range = new Range()
-      range.selectNode(node)
-      const line = range.getClientRects()[0]
-      if (!line || !node.data.trim() || node.parentElement.closest(":disabled")) continue
-
-      // The middle of the line is clear of any border that's next to it.
-      const box = { x: line.x, y: line.y + line.height / 4, width: line.width, height: line.height / 2 }
-      if (line.bottom <= innerHeight) found.push({ words: node.data, box })
-    }
-
-    return found
-  }), selector)
-
-  const shades = await tab.shadesIn(texts.map(it => it.box))
-  return texts.map(({ words }, i) => ({ words, isReadable: contrast(shades[i].flat()) >= 4.5 }))
-}
-
-// Whether each paw is solid or hollow, going by the middle of its pad and not by its color.
-async function pawsIn(tab, selector) {
-  const boxes = await tab.run(selector => [...document.querySelectorAll(`${selector} .paws svg`)]
-    .map(it => it.getBoundingClientRect().toJSON()), selector)
-
-  return (await tab.shadesIn(boxes)).map(rows => {
-    if (contrast(rows.flat()) < 1.2) return "unseen"
-    const pad = rows[Math.round(rows.length * 15 / 24)][Math.round(rows.length * 9 / 24)]
-    return contrast([pad, rows[0][0]]) > 1.1 ? "solid" : "hollow"
-  }).join(" ")
-}
-
-function inTheme(theme, play) {
-  return withTab([], async tab => {
-    await tab.setMedia({ ...theme, "prefers-reduced-motion": "reduce" })
-    await play(tab)
-  })
-}
+import { inTheme, pawsIn, textsIn } from "./support/screen.mjs"
 
 for (const scheme of ["light", "dark"]) {
   const theme = { "forced-colors": "active", "prefers-color-scheme": scheme }
@@ -76,5 +29,37 @@ for (const scheme of ["light", "dark"]) {
       assert.equal(await pawsIn(tab, ".address"), "solid solid hollow")
       await tab.click("1 found")
       assert.equal(await pawsIn(tab, ".cards"), "solid solid hollow")
+    }))
+
+  test(`in the ${scheme} theme, every word on each screen can be read`, () =>
+    inTheme(theme, async tab => {
+      async function check(selector) {
+        const texts = await textsIn(tab, selector)
+        assert.ok(texts.length > 3)
+        assert.deepEqual(texts.filter(it => !it.isReadable).map(it => it.words), [])
+      }
+
+      await tab.visit("/?cat=1")
+      await check(".page")
+      for (const minute of [0, 180]) await tab.markAt(minute)
+      for (const minute of [400, 60]) await tab.askAt(minute)
+      await tab.click("Pin 12:00")
+
+      // Each kind of snapshot is seen while it's chosen, and again once it no longer is.
+      for (const snapshot of await tab.texts(".thumbnail")) {
+        await tab.click(snapshot)
+        await check(".page")
+      }
+
+      for (const [opener, closer] of [
+        ["How to play", "Back to the cat"], ["0 found", "Close"], ["Chart (+1 clue)", "Close"],
+        ["Give up", "Show me"],
+      ]) {
+        await tab.click(opener)
+        await check("dialog[open]")
+        await tab.click(closer)
+      }
+
+      await check(".page")
     }))
 }

@@ -122,9 +122,13 @@ class Tab {
     await this.settle()
   }
 
-  async markAt(minute) {
+  async askAt(minute) {
     await this.slide("Time of day", minute)
     await this.click("Ask for a snapshot")
+  }
+
+  async markAt(minute) {
+    await this.askAt(minute)
     await this.click("Mark the cat")
   }
 
