@@ -79,6 +79,11 @@ A dial, the pin or a mark changes only by what the player aimed at it.
   within 30 px of the last is dropped if something else has come to be where that one landed, as when
   a dialog has closed or the page has scrolled. Quick presses on one button all count.
 
+## What's shown
+
+- **An earned paw is solid, and one that isn't is hollow,** so a score doesn't depend on color.
+- **In high contrast,** the album takes the theme's colors, and the chosen snapshot is outlined.
+
 ## The rules that it keeps
 
 ### Proved

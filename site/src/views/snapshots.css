@@ -65,6 +65,13 @@
   font-size: 0.8rem;
 }
 
+/* Stet's look exempts a pressed button from forced colors, which would let the album's own inks
+   through. So the chosen snapshot is outlined instead. */
+@media (forced-colors: active) {
+  .thumbnail { forced-color-adjust: auto; background: none }
+  .album li:has([aria-pressed="true"]) { outline: 3px solid Highlight; outline-offset: 2px }
+}
+
 @media (width < 520px) {
   .clock { grid-template-columns: 4.2rem 1fr }
   .clock > button { grid-column: 1 / -1 }
