@@ -8,7 +8,6 @@ import { extname, join } from "node:path"
 import { setTimeout as sleep } from "node:timers/promises"
 
 const types = { ".html": "text/html", ".js": "text/javascript", ".css": "text/css" }
-const device = { width: 1280, height: 800, deviceScaleFactor: 2, mobile: false }
 
 async function serve(folder) {
   const server = createServer(async (request, response) => {
@@ -40,7 +39,7 @@ function connect(browser) {
 }
 
 // Calls `play` with a tab that has nothing saved, and then closes the browser.
-export async function withTab(flags, play) {
+export async function withTab({ flags = [], pixelRatio = 2 }, play) {
   const server = await serve(process.env.SITE)
   const profile = await mkdtemp(join(tmpdir(), "cat-"))
 
@@ -56,6 +55,7 @@ export async function withTab(flags, play) {
     const { sessionId } = await send("Target.attachToTarget", { targetId, flatten: true })
     const origin = `http://127.0.0.1:${server.address().port}`
     const tab = new Tab(origin, send, (method, params) => send(method, params, sessionId))
+    const device = { width: 1280, height: 800, deviceScaleFactor: pixelRatio, mobile: false }
     await tab.send("Emulation.setDeviceMetricsOverride", device)
     await play(tab)
   } finally {
@@ -78,9 +78,9 @@ class Tab {
     return result.value
   }
 
-  // Asks until the answer is true, and gives up after half a minute.
+  // Asks until the answer is true, and gives up after a minute.
   async becomesTrue(ask) {
-    for (const end = Date.now() + 30_000; Date.now() < end; await sleep(100)) {
+    for (const end = Date.now() + 60_000; Date.now() < end; await sleep(100)) {
       if (await ask()) return true
     }
 

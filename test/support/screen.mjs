@@ -42,7 +42,7 @@ export async function pawsIn(tab, selector) {
 }
 
 export function inTheme(theme, play) {
-  return withTab([], async tab => {
+  return withTab({}, async tab => {
     await tab.setMedia({ ...theme, "prefers-reduced-motion": "reduce" })
     await play(tab)
   })
