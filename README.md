@@ -83,6 +83,7 @@ A dial, the pin or a mark changes only by what the player aimed at it.
 
 - **An earned paw is solid, and one that isn't is hollow,** so a score doesn't depend on color.
 - **In high contrast,** the album takes the theme's colors, and the chosen snapshot is outlined.
+- **Every picture comes back by itself** after the browser's graphics have restarted.
 
 ## The rules that it keeps
 

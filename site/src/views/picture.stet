@@ -2,8 +2,9 @@ import browser
 import ../art/camera
 import ../art/pen { Pen, Point }
 
-// A canvas that's painted again whenever its scene changes. It's the size of a room unless it's
-// given another, and has `sharpness` pixels across each unit of that size.
+// A canvas that's painted again whenever its scene changes, and when the browser hands it back
+// blank after its graphics have restarted. It's the size of a room unless it's given another, and
+// has `sharpness` pixels across each unit of that size.
 pub view Picture<T: Equal + Copy + Owned>(
   scene: T,
   width: F64 = camera.width,
@@ -13,9 +14,10 @@ pub view Picture<T: Equal + Copy + Owned>(
   ...canvas,
 ) {
   var pen: Pen? = none
+  var restorations = 0
 
   task repaint {
-    restart on scene, @pen is none
+    restart on scene, @pen is none, @restorations
 
     context = @pen else return
     context.set_transform(sharpness, 0, 0, sharpness, 0, 0)
@@ -29,7 +31,10 @@ pub view Picture<T: Equal + Copy + Owned>(
     role="img"
     width={width * sharpness}
     height={height * sharpness}
-    on.mount={@pen = element.get_context("2d")}
+    on.mount={
+      @pen = element.get_context("2d")
+      element.on_contextrestored(_ => @restorations += 1)
+    }
     ...
   ></canvas>
 }
