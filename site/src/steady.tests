@@ -3,7 +3,7 @@ import random
 import test_tabs { BoundingBox, BrowserTab, css }
 import ./art/pen { Point }
 import ./helpers {
-  Hand, ask_at, dials_of, mark_at, middle_of, open_sized, pin_miso, point_to, press_at,
+  Hand, ask_at, dials_of, mark_at, middle_of, open_sized, pin_miso, point_to, press_at, scroll_page,
   scroll_to_foot, set_dials, text_of,
 }
 import ./rules/calendar { Day, Minute, earliest, latest }
@@ -89,7 +89,7 @@ test "on a phone with no pin, no dial moves as the date comes to fit and goes pa
 }
 
 // How long the page is, where each dial is on it, and how much of the window the coach takes. While
-// these stay the same, no dial moves or gets covered, however far the page is scrolled.
+// these stay the same, no dial moves or gets covered, unless the browser scrolls by itself.
 fn layout(tab: BrowserTab) -> (F64, List<BoundingBox>, F64) {
   page = tab.bounding_box(css(".page"))
   places = places_of_dials(tab).map(it => BoundingBox { ..it, y: it.y - page.y })
@@ -160,5 +160,20 @@ test "in windows of all sizes, random turns move no dial" {
       :window(rng.below(360)),
     ])
     tab.click("Pin 12:00")
+  }
+}
+
+// A browser scrolls to hold still whatever is at the top of the window, if that shifts.
+test "whichever part of the album is at the top of the window, a turn doesn't scroll the page" {
+  set_time_limit(120s)
+  tab = open_sized(390, 844)
+  for minute in [0, 60, 120, 180] { mark_at(tab, minute) }
+  for hidden in 0..170 by 12 {
+    tab.click("Pin 12:00")
+    tab.focus("Window direction")
+    scroll_page(tab, tab.bounding_box(css(".album")).y + F64(hidden))
+    places = places_of_dials(tab)
+    tab.press("end")
+    expect places_of_dials(tab) == places
   }
 }
