@@ -19,6 +19,9 @@
 .clock { display: grid; grid-template-columns: 4.2rem 1fr auto; align-items: center; gap: 0.5rem }
 
 .album { display: flex; flex-wrap: wrap; align-items: start; gap: 0.75rem; margin: 0; padding: 0; list-style: none }
+
+/* Its words shift as the dials turn, and the browser mustn't scroll the page to hold them still. */
+.album { overflow-anchor: none }
 .album li { width: 8.4rem; margin: 0 }
 .album li:not(.blank) { border-radius: 3px; background: var(--paper); color: var(--ink); font-size: 0.8rem }
 .album li:nth-child(odd) { rotate: -1.2deg }
