@@ -23,7 +23,7 @@ so if none is left.
 The page is written in Stet, whose pages are experimental. It has been tried only in Chromium.
 
     stet run --watch    # serves the page, and needs Node 22.15 or later
-    stet test           # runs the tests, some of them in Chromium
+    stet test --scripts # runs the tests, some of them in Chromium, and the scripts in test/
     stet prove          # proves the claims
     stet release        # writes the site to site/dist
 
@@ -192,6 +192,13 @@ The proofs also don't say that the code always finishes.
   comes out are tried on the page.
 - **That looking at the list changes no case, dial or pinned mark.** The save is compared before and
   after, on closing the list and on going to a cat by its card.
+- **That a turn moves no dial, and leaves all of the coach's words in sight.** That's tried in windows
+  from 320 to 1430 px wide. It relies on one piece of advice being the longest, which coach.stet names.
+- **That scrolling, and the second half of a double click or tap, set nothing.** That's tried with ten
+  strokes on each slider, and with each kind of control behind a dialog. The touches are emulated.
+- **That the paws on the screen are the ones that were earned,** for each score, and that the page's
+  words can be read in Chromium's two high contrast themes. Scripts read the screen's pixels for those.
+- That the pictures on every screen come back, by crashing Chromium's graphics process.
 - That the list fits a phone, and that scrolling reaches all 999 cards, in order.
 - That the marks' times run into neither each other nor the hour numbers.
 - That the chart finds the real latitude and date, for generated cats and marks. That its best fit
@@ -234,12 +241,17 @@ their temperate names, even in the tropics.
 
 ## The code
 
-It's all in site/src.
+The page is all in site/src.
 
 - rules/ has the sun, the room, dealing, judging, ruling out, pinning and the list's cards, with no
   vars or views.
 - art/ paints the canvases.
 - game.stet and dials.stet have the page's state, and views/ has its parts.
+- second_press.stet drops the stray half of a double click, for the whole page.
+
+In views/, draw a slider as a `Range` and a canvas as a `Picture`, and put words that a dial can make
+wrap in a `Steady`. Those keep the rules under "The controls" and "What's shown". The scripts in test/
+play the built site, for what a page test can't do: forcing colors, and restarting the graphics.
 
 Links and saved cases name a home only by its cat's number, so a change to the cities, the room or
 the dealing can change what they mean. rules/deal.tests fails if it moves a cat.

@@ -1,5 +1,8 @@
 # Reviews
 
+The four bugs below have since been mended, and so has the swipe that set a slider. The owner accepts
+the other points as limits.
+
 ## 8 January 2027, of 7e73789
 
 I read the rules, the state and the views, and played the built site in headless Chromium, with a
