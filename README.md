@@ -72,9 +72,11 @@ A dial, the pin or a mark changes only by what the player aimed at it.
 
 - **Turning a dial or the clock moves none of them on the screen.** In an open case the coach always
   takes the room of its longest advice, and each gap in the album that of the longest gap.
-- **Scrolling sets nothing.** A finger sets a slider as it lifts, or once it has gone over 16 px, more
-  along it than across. A touch that scrolls the page or is interrupted leaves it alone. A drag
-  on a dial's picture goes by where that was when it was pressed, even if the page then scrolls.
+- **Scrolling sets no slider.** A finger sets one as it lifts, or once it has gone over 16 px along
+  it, and less far across. A touch that scrolls the page, stops it from coasting or is interrupted
+  leaves it alone.
+- **A dial's picture turns as soon as it's pressed,** and never scrolls the page. A drag goes by where
+  the picture was when it was pressed, even if the page then scrolls.
 - **A double click or tap doesn't reach what its first half uncovers.** For half a second, a press
   within 30 px of the last is dropped if something else has come to be where that one landed, as when
   a dialog has closed or the page has scrolled. Quick presses on one button all count.
@@ -236,6 +238,8 @@ their temperate names, even in the tropics.
 - **Sliding the latitude doesn't always land the other rings.** The date that follows is the best
   for the pin alone, so the player may have to try the other dates that hold. With one pair of marks
   for each of the first 150 cats, 9 needed that. The coach says that the date may need turning too.
+- **A finger that stops the page from coasting turns a dial's picture if it lands on one,** as any
+  other press there does.
 - **Where marks crowd together, some labels are left out.** A time moves aside, with a line to its
   mark, and is dropped if there's no room nearby. An hour's number gives way to the times.
 
@@ -251,7 +255,7 @@ The page is all in site/src.
 
 In views/, draw a slider as a `Range` and a canvas as a `Picture`, and put words that a dial can make
 wrap in a `Steady`. Those keep the rules under "The controls" and "What's shown". The scripts in test/
-play the built site, for what a page test can't do: forcing colors, and restarting the graphics.
+play the built site, for what a page test can't do: forced colors, a flick and a graphics restart.
 
 Links and saved cases name a home only by its cat's number, so a change to the cities, the room or
 the dealing can change what they mean. rules/deal.tests fails if it moves a cat.
