@@ -238,6 +238,11 @@ their temperate names, even in the tropics.
 - **Sliding the latitude doesn't always land the other rings.** The date that follows is the best
   for the pin alone, so the player may have to try the other dates that hold. With one pair of marks
   for each of the first 150 cats, 9 needed that. The coach says that the date may need turning too.
+- **With a pin in, there may be no setting that lands every ring.** On cat 53, with 07:00 and 11:00
+  marked and 11:00 pinned, the real 14°S and 20 December leave a gap of 5 cm. The coach still says to
+  slide the latitude, though that answer wins.
+- **One saved dial that can't be read resets every cat's dials,** with no notice.
+- **The released site works only at the top of its host.** In a folder, it's blank.
 - **A finger that stops the page from coasting turns a dial's picture if it lands on one,** as any
   other press there does.
 - **Where marks crowd together, some labels are left out.** A time moves aside, with a line to its
