@@ -1,5 +1,7 @@
 import test_tabs { BrowserTab, css, open_blank_tab, open_tab, role, wait }
-import ./helpers { ask_at, find_miso, floor_color, hex, mark_at, pin_miso, set_dials, text_of }
+import ./helpers/moves { ask_at, find_miso, mark_at, pin_miso, set_dials }
+import ./helpers/pixels { floor_color, hex }
+import ./helpers/readings { text_of }
 import ./rules/deal { Puzzle, deal }
 import ./rules/room { nap_at }
 

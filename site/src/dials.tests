@@ -1,8 +1,8 @@
 import random
 import test_tabs { css, open_blank_tab, open_tab, role }
-import ./helpers {
-  album, ask_at, click_floor, dials_of, mark_at, pin_miso, pinned_in, set_dials, text_of,
-}
+import ./helpers/gestures { click_floor }
+import ./helpers/moves { ask_at, mark_at, pin_miso, set_dials }
+import ./helpers/readings { album, dials_of, pinned_in, text_of }
 
 with test_tabs
 

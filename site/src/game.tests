@@ -1,6 +1,7 @@
 import json
 import test_tabs { BrowserTab, becomes_true, open_blank_tab, open_tab, role, wait }
-import ./helpers { album, ask_at, find_miso, mark_at, set_dials, text_of }
+import ./helpers/moves { ask_at, find_miso, mark_at, set_dials }
+import ./helpers/readings { album, text_of }
 import ./rules/casebook { Casebook }
 
 with test_tabs

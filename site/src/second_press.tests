@@ -1,9 +1,8 @@
 import test_tabs { BrowserTab, css, role, wait }
 import ./art/pen { Point }
-import ./helpers {
-  Hand, album, ask_at, dials_of, everything, mark_at, middle_of, open_sized, pin_miso, pinned_in,
-  press_at, scroll_page, scroll_to_foot, text_of,
-}
+import ./helpers/gestures { Hand, middle_of, press_at, scroll_page, scroll_to_foot }
+import ./helpers/moves { ask_at, mark_at, open_sized, pin_miso }
+import ./helpers/readings { album, dials_of, everything, pinned_in, text_of }
 
 with test_tabs
 

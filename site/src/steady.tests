@@ -2,10 +2,9 @@
 import random
 import test_tabs { BoundingBox, BrowserTab, css }
 import ./art/pen { Point }
-import ./helpers {
-  Hand, ask_at, dials_of, mark_at, middle_of, open_sized, pin_miso, point_to, press_at, scroll_page,
-  scroll_to_foot, set_dials, text_of,
-}
+import ./helpers/gestures { Hand, middle_of, point_to, press_at, scroll_page, scroll_to_foot }
+import ./helpers/moves { ask_at, mark_at, open_sized, pin_miso, set_dials }
+import ./helpers/readings { dials_of, text_of }
 import ./rules/calendar { Day, Minute, earliest, latest }
 import ./rules/sun { Bearing, Latitude }
 

@@ -1,7 +1,10 @@
 import test_tabs { BrowserTab, css, open_tab, role }
 import ../art/chart { on_chart }
 import ../art/pen { Point }
-import ../helpers { album, ask_at, click_floor, hex, mark_at, miss_olive, text_of }
+import ../helpers/gestures { click_floor }
+import ../helpers/moves { ask_at, mark_at, miss_olive }
+import ../helpers/pixels { hex }
+import ../helpers/readings { album, text_of }
 import ../rules/calendar { twin_day }
 import ../rules/room { nap_at }
 import ../rules/sun { Home }

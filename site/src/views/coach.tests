@@ -1,7 +1,7 @@
 import test_tabs { BrowserTab, css, open_tab, role }
-import ../helpers {
-  album, ask_at, find_miso, floor_color, mark_at, miss_olive, pin_miso, set_dials, text_of,
-}
+import ../helpers/moves { ask_at, find_miso, mark_at, miss_olive, pin_miso, set_dials }
+import ../helpers/pixels { floor_color }
+import ../helpers/readings { album, text_of }
 
 with test_tabs
 

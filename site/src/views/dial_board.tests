@@ -1,8 +1,9 @@
 import test_tabs { BrowserTab, css, open_tab }
 import ../art/pen { Point }
-import ../helpers {
-  ask_at, click_floor, dials_of, floor_color, hex, mark_at, pin_miso, pinned_in, set_dials, text_of,
-}
+import ../helpers/gestures { click_floor }
+import ../helpers/moves { ask_at, mark_at, pin_miso, set_dials }
+import ../helpers/pixels { floor_color, hex }
+import ../helpers/readings { dials_of, pinned_in, text_of }
 
 with test_tabs
 

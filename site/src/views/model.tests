@@ -1,6 +1,8 @@
 import test_tabs { BrowserTab, open_tab, role }
 import ../art/camera { Place, project }
-import ../helpers { ask_at, floor_color, hex, mark_at, pin_miso, pixel_of, set_dials, text_of }
+import ../helpers/moves { ask_at, mark_at, pin_miso, set_dials }
+import ../helpers/pixels { floor_color, hex, pixel_of }
+import ../helpers/readings { text_of }
 import ../rules/deal { deal }
 import ../rules/plain_sun { landing_of }
 

@@ -1,6 +1,8 @@
 import json
 import test_tabs { BrowserTab, css, open_blank_tab, open_tab, role }
-import ../helpers { ask_at, dials_of, hex, mark_at, pin_miso, pinned_in, set_dials, text_of }
+import ../helpers/moves { ask_at, mark_at, pin_miso, set_dials }
+import ../helpers/pixels { hex }
+import ../helpers/readings { dials_of, pinned_in, text_of }
 import ../rules/casebook { Casebook }
 import ../rules/cities { City }
 import ../rules/deal { cat_count, city_of }

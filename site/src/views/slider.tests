@@ -1,8 +1,8 @@
 import test_tabs { BrowserTab, css, wait }
 import ../art/pen { Point }
-import ../helpers {
-  dials_of, everything, middle_of, open_sized, pin_miso, pinned_in, scroll_page, swipe, text_of,
-}
+import ../helpers/gestures { middle_of, scroll_page, swipe }
+import ../helpers/moves { open_sized, pin_miso }
+import ../helpers/readings { dials_of, everything, pinned_in, text_of }
 
 with test_tabs
 

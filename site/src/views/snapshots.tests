@@ -1,8 +1,9 @@
 import test_tabs { BrowserTab, css, open_tab, role }
 import ../art/pen { Point }
-import ../helpers {
-  album, ask_at, click_floor, floor_color, hex, mark_at, pixel_of, set_dials, text_of,
-}
+import ../helpers/gestures { click_floor }
+import ../helpers/moves { ask_at, mark_at, set_dials }
+import ../helpers/pixels { floor_color, hex, pixel_of }
+import ../helpers/readings { album, text_of }
 import ../rules/deal { deal }
 import ../rules/room { nap_at }
 

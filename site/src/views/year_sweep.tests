@@ -1,5 +1,6 @@
 import test_tabs { BrowserTab, css, open_blank_tab, role, wait }
-import ../helpers { floor_color, hex, text_of }
+import ../helpers/pixels { floor_color, hex }
+import ../helpers/readings { text_of }
 
 with test_tabs
 

@@ -1,0 +1,15 @@
+// What the page says, as the page tests read it.
+import test_tabs { BrowserTab, css }
+
+pub fn text_of(tab: BrowserTab, selector: Str) -> Text { tab.texts(css(selector)).join(" | ") }
+
+pub fn album(tab: BrowserTab) -> List<Text> { tab.texts(css(".album .thumbnail")) }
+
+pub fn dials_of(tab: BrowserTab) -> Text { text_of(tab, ".dial .reading b") }
+
+pub fn pinned_in(tab: BrowserTab) -> Text { text_of(tab, ".album .pinned b") }
+
+// All that the page shows, and all that it has saved.
+pub fn everything(tab: BrowserTab) -> (Text, Text?, Text?) {
+  (tab.screen(), tab.stored(:local, "cases"), tab.stored(:local, "dials"))
+}
