@@ -32,12 +32,12 @@ pub view Coach() {
     </p>
     <div class="actions">
       if game.case.is_open() {
-        <button class="ghost" on.click={await give_up()}>"Give up"</button>
+        <button class="ghost" on.click={await reveal_home_if_sure()}>"Give up"</button>
         <ChartButton key={game.number}/>
         <button
           class.primary={game.marks.size > 1}
           disabled={game.marks.is_empty() or @is_refused}
-          on.click={answer()}
+          on.click={answer_and_show_why()}
         >
           <Icon name={icons.map_pin}/>"This is the place"
         </button>
@@ -89,14 +89,15 @@ fn wording(advice: Advice) -> Text {
   }
 }
 
-fn answer() {
+// If the coach names a time at which the answer is wrong, the clock goes there.
+fn answer_and_show_why() {
   game.answer(dials.home)
   if advise(game.puzzle.home, game.case, dials.home) is :refused_at(minute) {
     game.set_clock(minute)
   }
 }
 
-fn give_up() {
+fn reveal_home_if_sure() {
   detail = "You'll see where {game.name} lives, and earn no paws."
   is_sure = await dialog.confirm("Give up on this cat?", detail: detail, accept: "Show me")
   if not is_sure { return }
