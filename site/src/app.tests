@@ -1,5 +1,5 @@
 import test_tabs { BrowserTab, css, open_blank_tab, open_tab, role, wait }
-import ./helpers/moves { ask_at, find_miso, mark_at, pin_miso, set_dials }
+import ./helpers/moves { ask_at, find_miso, give_up, give_up_on, mark_at, pin_miso, set_dials }
 import ./helpers/pixels { floor_color, hex }
 import ./helpers/readings { text_of }
 import ./rules/deal { Puzzle, deal }
@@ -24,9 +24,7 @@ test "a cat that's found gets a solid pin, and one that's given up on doesn't" {
   expect tab.has_text(role(:dialog), "None yet.")
   tab.click("Close")
   find_miso(tab)
-  tab.visit("/?cat=2")
-  tab.click("Give up")
-  tab.click("Show me")
+  give_up_on(tab, 2)
   tab.click("1 found")
   expect text_of(tab, ".cards a")
     == "No. 1, Miso Lisbon, 39°N | No. 2, Magellan Darwin, 12°S Given up"
@@ -50,8 +48,7 @@ test "a link opens the home that deal.tests has for its number" {
   )
   tab = open_tab("/?cat={number}")
   tab.set_frame_rate(2)
-  tab.click("Give up")
-  tab.click("Show me")
+  give_up(tab)
   expect tab.is_visible(heading) and text_of(tab, ".truth b") == home
 }
 

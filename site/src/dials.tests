@@ -1,7 +1,7 @@
 import random
 import test_tabs { css, open_blank_tab, open_tab, role }
 import ./helpers/gestures { click_floor }
-import ./helpers/moves { ask_at, mark_at, pin_miso, set_dials }
+import ./helpers/moves { answer_with, ask_at, give_up, mark_at, pin_miso }
 import ./helpers/readings { album, dials_of, pinned_in, text_of }
 
 with test_tabs
@@ -64,8 +64,7 @@ test "a pin passes through homes that are ruled out, and giving up takes it out"
   tab.type("Latitude", "-65")
   expect dials_of(tab) == "65°S | 16 March | 344° NNW" and pinned_in(tab) == "14:00"
   expect text_of(tab, ".pin-tag") == "14:00 is pinned"
-  tab.click("Give up")
-  tab.click("Show me")
+  give_up(tab)
   expect dials_of(tab) == "67°N | 10 September | 230° SW" and text_of(tab, ".pin-tag") == ""
   tab.type("Latitude", "0")
   expect dials_of(tab) == "0° | 10 September | 230° SW"
@@ -99,8 +98,7 @@ test "an earlier pin stays when another mark is made, moved or refused, or its o
 test "a pin that lands on a wrong answer leaves it refused" {
   tab = open_tab("/?cat=7")
   for minute in [-120, -60] { mark_at(tab, minute) }
-  set_dials(tab, 4, 265, 99)
-  tab.click("This is the place")
+  answer_with(tab, 4, 265, 99)
   tab.click("Pin 10:00")
   expect dials_of(tab) == "4°N | 23 September | 99° E" and pinned_in(tab) == "10:00"
   expect text_of(tab, ".advice").starts_with("Nobody home!")

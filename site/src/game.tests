@@ -1,6 +1,6 @@
 import json
 import test_tabs { BrowserTab, becomes_true, open_blank_tab, open_tab, role, wait }
-import ./helpers/moves { ask_at, find_miso, mark_at, set_dials }
+import ./helpers/moves { answer_with, ask_at, find_miso, give_up_on, mark_at, set_dials }
 import ./helpers/readings { album, text_of }
 import ./rules/casebook { Casebook }
 
@@ -47,8 +47,7 @@ test "a save that paid for a wrong answer and for its twin keeps its clues and i
   tab.visit("/")
   expect tab.is_visible("No. 7, Olive") and text_of(tab, ".clues") == "Clues used 5"
   expect not has_notice(tab)
-  set_dials(tab, 9, 255, 100)
-  tab.click("This is the place")
+  answer_with(tab, 9, 255, 100)
   expect text_of(tab, ".advice") == "You found Olive with 5 clues!"
   expect tab.is_visible(role(:img, "1 of 3 paws"))
 }
@@ -145,9 +144,7 @@ test "a case that was left for a friend's link is resumed once the friend's cat 
   tab = open_tab("/")
   tab.set_frame_rate(2)
   ask_at(tab, 0)
-  tab.visit("/?cat=42")
-  tab.click("Give up")
-  tab.click("Show me")
+  give_up_on(tab, 42)
   tab.visit("/")
   expect text_of(tab, "header .muted") == "No. 1, Miso" and album(tab) == ["12:00 unmarked"]
 }

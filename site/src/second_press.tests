@@ -39,7 +39,7 @@ test "a double click that closes the list or the help leaves the dials, and a la
   tab.click("0 found")
   wait(1s)
   double_press(tab, :mouse, "Close", 1s)
-  expect text_of(tab, ".latitude b") == "46°S"
+  expect dials_of(tab) == "46°S | 25 February | 7° N"
 }
 
 test "a double click or tap on the chart's best fit leaves the dials at that fit" {

@@ -4,7 +4,7 @@ import test_tabs { BoundingBox, BrowserTab, css }
 import ./art/pen { Point }
 import ./helpers/gestures { Hand, middle_of, point_to, press_at, scroll_page, scroll_to_foot }
 import ./helpers/moves { ask_at, mark_at, open_sized, pin_miso, set_dials }
-import ./helpers/readings { dials_of, text_of }
+import ./helpers/readings { dials_of, slider_value, text_of }
 import ./rules/calendar { Day, Minute, earliest, latest }
 import ./rules/sun { Bearing, Latitude }
 
@@ -32,7 +32,7 @@ test "at the foot of the page, a slow drag north on the map never turns back" {
   while place.y > on_map(map, 48.0).y {
     place.y -= 1.0
     point_to(tab, place)
-    reached = tab.value("Latitude").to_int() else panic("the slider has no number")
+    reached = slider_value(tab, "Latitude")
     expect reached >= latitude and tab.bounding_box(css(".latitude .face")) == map
     latitude = reached
   }

@@ -4,7 +4,7 @@ import ../art/pen { Point }
 import ../helpers/gestures { click_floor }
 import ../helpers/moves { ask_at, mark_at, miss_olive }
 import ../helpers/pixels { hex }
-import ../helpers/readings { album, text_of }
+import ../helpers/readings { album, dials_of, slider_value, text_of }
 import ../rules/calendar { twin_day }
 import ../rules/room { nap_at }
 import ../rules/sun { Home }
@@ -54,7 +54,7 @@ test "a click on the glow sets the dials, and a click in the dark doesn't" {
   tab.click("Chart (+1 clue)")
   for latitude in [0, -34] { pick(tab, 256, latitude) }
 
-  expect text_of(tab, ".latitude b") == "34°S" and text_of(tab, ".window b") == "7° N"
+  expect dials_of(tab).starts_with("34°S | ") and dials_of(tab).ends_with(" | 7° N")
   expect tab.count(css(".gap.snug")) == 1
 }
 
@@ -85,17 +85,12 @@ test "the best fit is no longer an answer that's been refused, or its twin" {
   tab.click("Chart")
   expect glows(tab, 255, 9)
   tab.click("Try the best fit")
-  expect text_of(tab, ".dial b") != "7°N | 17 September | 99° E"
-  expect text_of(tab, ".dial b") != "7°N | 25 March | 99° E"
+  expect dials_of(tab) != "7°N | 17 September | 99° E"
+  expect dials_of(tab) != "7°N | 25 March | 99° E"
   expect tab.is_enabled("This is the place")
 }
 
 type Way = best_fit | same_date | twin_date
-
-fn on_dials(tab: BrowserTab) -> Home {
-  settings = ["Latitude", "Date", "Window direction"].filter_map(dial => tab.value(dial).to_int())
-  Home { latitude: settings[0], day: settings[1], facing: settings[2] }
-}
 
 test "however a home is taken from the chart, it's never one that's been refused" {
   set_time_limit(120s)
@@ -106,12 +101,12 @@ test "however a home is taken from the chart, it's never one that's been refused
   for way in [Way.same_date, :twin_date, :best_fit, :twin_date, :same_date, :best_fit] {
     tab.click("This is the place")
     expect text_of(tab, ".advice").starts_with("Nobody home!")
-    refused = on_dials(tab)
+    (latitude, day) = (slider_value(tab, "Latitude"), slider_value(tab, "Date"))
     tab.click("Chart")
     match way {
       :best_fit => tab.click("Try the best fit")
-      :same_date => pick(tab, refused.day, refused.latitude)
-      :twin_date => pick(tab, twin_day(refused.day), refused.latitude)
+      :same_date => pick(tab, day, latitude)
+      :twin_date => pick(tab, twin_day(day), latitude)
     }
 
     expect tab.count(role(:dialog)) == 0 and tab.is_enabled("This is the place")
@@ -129,10 +124,15 @@ test "a home that has a cat when a snapshot has none isn't lit, picked or the be
   tab.click("Chart")
   expect not glows(tab, 268, -65) and not glows(tab, twin_day(268), -65) and glows(tab, 252, 67)
   pick(tab, 268, -65)
-  expect not text_of(tab, ".dial b").starts_with("65°S | 26 September")
+  expect not dials_of(tab).starts_with("65°S | 26 September")
   if tab.count(role(:dialog)) == 0 { tab.click("Chart") }
   tab.click("Try the best fit")
-  best = on_dials(tab)
+  best = Home {
+    latitude: slider_value(tab, "Latitude"),
+    day: slider_value(tab, "Date"),
+    facing: slider_value(tab, "Window direction"),
+  }
+
   expect not [-60, 240].any(minute => nap_at(best, minute) is some(cat) and cat.is_inside(25))
 }
 

@@ -1,7 +1,9 @@
 import test_tabs { BrowserTab, css, open_tab, role }
-import ../helpers/moves { ask_at, find_miso, mark_at, miss_olive, pin_miso, set_dials }
+import ../helpers/moves {
+  answer_with, ask_at, find_miso, give_up, mark_at, miss_olive, pin_miso, set_dials,
+}
 import ../helpers/pixels { floor_color }
-import ../helpers/readings { album, text_of }
+import ../helpers/readings { album, dials_of, text_of }
 
 with test_tabs
 
@@ -120,7 +122,7 @@ test "the twin date of a wrong answer is refused for the same reason, and for fr
   reason = "Nobody home! Your model fits the marks, but it's wrong at 07:11."
   expect text_of(tab, ".advice") == reason
   set_dials(tab, 7, 83, 99)
-  expect text_of(tab, ".dial b") == "7°N | 25 March | 99° E" and text_of(tab, ".advice") == reason
+  expect dials_of(tab) == "7°N | 25 March | 99° E" and text_of(tab, ".advice") == reason
   expect tab.is_disabled("This is the place") and text_of(tab, ".clues") == "Clues used 4"
 
   tab.type("Window direction", "98")
@@ -133,8 +135,7 @@ test "the twin date of a wrong answer is refused for the same reason, and for fr
 test "an answer that fits the marks but not the day is refused, with a time that shows why" {
   tab = open_tab("/")
   mark_at(tab, 0)
-  set_dials(tab, 13, 354, 187)
-  tab.click("This is the place")
+  answer_with(tab, 13, 354, 187)
   expect text_of(tab, ".advice").ends_with("fits the marks, but it's wrong at 15:53.")
   tab.press_in("Ask for a snapshot", "enter")
   expect tab.is_focused("Mark the cat") and text_of(tab, ".print b") == "15:53"
@@ -145,8 +146,7 @@ test "an answer that fits the marks but not the day is refused, with a time that
 test "an answer whose only fault is an extra nap is told so, and the clock stays put" {
   tab = open_tab("/")
   mark_at(tab, 0)
-  set_dials(tab, 40, 251, 187)
-  tab.click("This is the place")
+  answer_with(tab, 40, 251, 187)
   expect text_of(tab, ".advice") == "Nobody home! Your model has a nap at 15:55, when Miso is out."
   expect text_of(tab, ".clock b") == "12:00"
 }
@@ -156,11 +156,10 @@ test "giving up asks first, and earns no paws" {
   tab.click("Give up")
   tab.press("escape")
   expect tab.is_visible("Ask for a snapshot")
-  tab.click("Give up")
-  tab.click("Show me")
+  give_up(tab)
   expect tab.is_visible("Miso lives in Lisbon, Portugal")
   expect tab.is_visible(role(:img, "0 of 3 paws"))
-  expect text_of(tab, ".dial b") == "39°N | 14 September | 187° S"
+  expect dials_of(tab) == "39°N | 14 September | 187° S"
 }
 
 test "the next cat starts afresh, and Back returns to the last one" {

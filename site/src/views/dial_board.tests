@@ -7,8 +7,6 @@ import ../helpers/readings { dials_of, pinned_in, text_of }
 
 with test_tabs
 
-fn reading(tab: BrowserTab, dial: Str) -> Text { tab.texts(css(".{dial} .reading")).join("") }
-
 // The point is given as shares of the dial's width and height.
 fn point_at_dial(tab: BrowserTab, dial: Str, across: F64, down: F64) {
   face = css(".{dial} .face")
@@ -16,15 +14,23 @@ fn point_at_dial(tab: BrowserTab, dial: Str, across: F64, down: F64) {
   tab.point_at(face, box.width * across, box.height * down)
 }
 
+test "each dial has a caption, and the date's gives the season at that latitude" {
+  tab = open_tab("/")
+  for (latitude, day, season) in [(20, 274, "autumn"), (20, 0, "winter"), (-70, 354, "summer")] {
+    set_dials(tab, latitude, day, 150)
+    expect text_of(tab, ".dial small") == "Latitude | Date, in {season} | Window faces"
+  }
+}
+
 test "the compass follows a drag beyond its rim, and stays put once it's let go" {
   tab = open_tab("/")
   point_at_dial(tab, "window", 0.9, 0.5)
-  expect reading(tab, "window") == "Window faces 150° SSE"
+  expect dials_of(tab) == "20°N | 21 December | 150° SSE"
   tab.pointer_down()
   point_at_dial(tab, "window", -2.0, 0.5)
   tab.pointer_up()
   point_at_dial(tab, "window", 0.5, 0.1)
-  expect reading(tab, "window") == "Window faces 270° W"
+  expect dials_of(tab) == "20°N | 21 December | 270° W"
 }
 
 test "three quarters of the way round the year is the start of October" {
@@ -32,16 +38,16 @@ test "three quarters of the way round the year is the start of October" {
   point_at_dial(tab, "date", 0.9, 0.5)
   tab.pointer_down()
   point_at_dial(tab, "date", -2.0, 0.5)
-  expect reading(tab, "date") == "Date, in autumn 2 October"
+  expect dials_of(tab) == "20°N | 2 October | 150° SSE"
 }
 
 test "a touch that's interrupted lets go of the dial" {
   tab = open_tab("/")
   tab.finger_down(css(".date .face"), 100.0, 60.0)
   tab.cancel_touch()
-  before = reading(tab, "date")
+  before = dials_of(tab)
   point_at_dial(tab, "date", 0.1, 0.5)
-  expect before.ends_with("March") and reading(tab, "date") == before
+  expect before.contains("March") and dials_of(tab) == before
 }
 
 test "a dial that's being dragged doesn't turn as the wheel scrolls the page under the pointer" {
@@ -63,20 +69,18 @@ test "the year and the compass go on round past their ends, and outlast a reload
   tab.type("Window direction", "0")
   tab.click("Turn left")
   tab.reload()
-  expect reading(tab, "date") == "Date, in winter 1 January"
-  expect reading(tab, "window") == "Window faces 359° N"
+  expect dials_of(tab) == "20°N | 1 January | 359° N"
 }
 
-test "a drag down the map stops at 70°S, where December is in summer" {
+test "a drag down the map stops at 70°S" {
   tab = open_tab("/")
   point_at_dial(tab, "latitude", 0.5, 0.25)
   tab.pointer_down()
-  expect reading(tab, "latitude") == "Latitude 40°N"
+  expect dials_of(tab) == "40°N | 21 December | 150° SSE"
   point_at_dial(tab, "latitude", 0.5, 1.3)
   tab.pointer_up()
   tab.click("A degree south")
-  expect reading(tab, "latitude") == "Latitude 70°S"
-  expect reading(tab, "date") == "Date, in summer 21 December"
+  expect dials_of(tab) == "70°S | 21 December | 150° SSE"
 }
 
 test "with the true home on its dials, the model lights the same tiles as the snapshot" {
@@ -183,7 +187,7 @@ test "with a pin in, a slider that's dragged too far is left at the dial's setti
   for share in [0.8, 0.95, 0.97, 1.0] { tab.point_at("Latitude", width * share, 8.0) }
   expect tab.value("Latitude") == "61"
   tab.pointer_up()
-  expect tab.value("Latitude") == "61" and text_of(tab, ".latitude b") == "61°N"
+  expect tab.value("Latitude") == "61" and dials_of(tab).starts_with("61°N | ")
 }
 
 test "a drag on the map or the year keeps the pin in, and a touch on the compass takes it out" {
@@ -199,7 +203,7 @@ test "a drag on the map or the year keeps the pin in, and a touch on the compass
   tab.pointer_down()
   for down in [0.4, 0.49, 0.6, 1.3] { point_at_dial(tab, "latitude", 0.5, down) }
   tab.pointer_up()
-  expect text_of(tab, ".latitude b") == "61°S" and pinned_in(tab) == "12:00"
+  expect dials_of(tab).starts_with("61°S | ") and pinned_in(tab) == "12:00"
 
   point_at_dial(tab, "window", 0.9, 0.5)
   tab.pointer_down()

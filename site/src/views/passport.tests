@@ -1,6 +1,6 @@
 import json
 import test_tabs { BrowserTab, css, open_blank_tab, open_tab, role }
-import ../helpers/moves { ask_at, mark_at, pin_miso, set_dials }
+import ../helpers/moves { answer_with, ask_at, give_up_on, mark_at, pin_miso }
 import ../helpers/pixels { hex }
 import ../helpers/readings { dials_of, pinned_in, text_of }
 import ../rules/casebook { Casebook }
@@ -32,17 +32,6 @@ fn pins_at(tab: BrowserTab, cities: [City]) -> List<Text> {
   })
 }
 
-fn give_up_on(tab: BrowserTab, number: Int) {
-  tab.visit("/?cat={number}")
-  tab.click("Give up")
-  tab.click("Show me")
-}
-
-fn answer(tab: BrowserTab, latitude: Int, day: Int, facing: Int) {
-  set_dials(tab, latitude, day, facing)
-  tab.click("This is the place")
-}
-
 test "a visit and a turn of the dials don't begin a cat" {
   tab = open_tab("/?cat=5")
   tab.type("Latitude", "10")
@@ -59,10 +48,10 @@ test "cats that are found or given up on are listed from north to south, and pin
   tab.type("Latitude", "10")
   tab.visit("/?cat=2")
   mark_at(tab, 180)
-  answer(tab, -12, 37, 261)
+  answer_with(tab, -12, 37, 261)
   tab.visit("/?cat=1")
   for minute in [0, 180] { mark_at(tab, minute) }
-  answer(tab, 39, 256, 187)
+  answer_with(tab, 39, 256, 187)
   tab.click("2 found")
   expect cards_in(tab) == ["No. 1, Miso Lisbon, 39°N", "No. 2, Magellan Darwin, 12°S"]
   expect paws_of(tab, 1) == "3 of 3 paws" and paws_of(tab, 2) == "3 of 3 paws"
@@ -87,9 +76,9 @@ test "cats that are found or given up on are listed from north to south, and pin
 
   tab.visit("/?cat=7")
   for minute in [-120, -60] { mark_at(tab, minute) }
-  answer(tab, 4, 265, 99)
+  answer_with(tab, 4, 265, 99)
   expect text_of(tab, ".advice").starts_with("Nobody home!")
-  answer(tab, 9, 255, 100)
+  answer_with(tab, 9, 255, 100)
   tab.reload()
   tab.click("3 found")
   expect numbers_in(tab) == [3, 1, 60, 7, 42, 2]

@@ -1,7 +1,7 @@
 import test_tabs { BrowserTab, css, wait }
 import ../art/pen { Point }
 import ../helpers/gestures { middle_of, scroll_page, swipe }
-import ../helpers/moves { open_sized, pin_miso }
+import ../helpers/moves { give_up, open_sized, pin_miso }
 import ../helpers/readings { dials_of, everything, pinned_in, text_of }
 
 with test_tabs
@@ -42,10 +42,7 @@ test "a finger that sets off along a slider sets it, and one that sets off any o
   tab = open_sized(390, 480)
   tab.set_reduced_motion(true)
   pin_miso(tab)
-  if slider == "Day of the year" {
-    tab.click("Give up")
-    tab.click("Show me")
-  }
+  if slider == "Day of the year" { give_up(tab) }
 
   // Some are close to a diagonal, and some bend.
   strokes: List<(List<Point>, Bool)> = [

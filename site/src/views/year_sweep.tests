@@ -1,6 +1,7 @@
 import test_tabs { BrowserTab, css, open_blank_tab, role, wait }
+import ../helpers/moves { give_up }
 import ../helpers/pixels { floor_color, hex }
-import ../helpers/readings { text_of }
+import ../helpers/readings { slider_value, text_of }
 
 with test_tabs
 
@@ -9,8 +10,7 @@ fn open_ending(is_motion_reduced: Bool = false, cat: Int = 1) -> BrowserTab {
   tab.set_reduced_motion(is_motion_reduced)
   tab.visit("/?cat={cat}")
   tab.set_frame_rate(4)
-  tab.click("Give up")
-  tab.click("Show me")
+  give_up(tab)
   tab
 }
 
@@ -91,6 +91,6 @@ test "all along the strip, and on a phone too, a click goes to the day that's dr
   tab.resize(each(1280, 390), 800)
   for day in 2..365 by 40 {
     click_strip(tab, day)
-    expect tab.value("Day of the year").to_int() is some(shown) and (shown - day).abs() <= 1
+    expect (slider_value(tab, "Day of the year") - day).abs() <= 1
   }
 }
