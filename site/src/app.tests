@@ -1,6 +1,6 @@
 import test_tabs { BrowserTab, css, open_blank_tab, open_tab, role, wait }
 import ./helpers/moves { ask_at, find_miso, give_up, give_up_on, mark_at, pin_miso, set_dials }
-import ./helpers/pixels { floor_color, hex }
+import ./helpers/pixels { city_point, color_in, floor_color, hex, map_point }
 import ./helpers/readings { text_of }
 import ./rules/deal { Puzzle, deal }
 import ./rules/room { nap_at }
@@ -29,11 +29,9 @@ test "a cat that's found gets a solid pin, and one that's given up on doesn't" {
   expect text_of(tab, ".cards a")
     == "No. 1, Miso Lisbon, 39°N | No. 2, Magellan Darwin, 12°S Given up"
 
-  map = role(:img, "A map of their homes")
-  box = tab.bounding_box(map)
-  for (longitude, latitude, is_solid) in [(-9.0, 39.0, true), (131.0, -12.0, false)] {
-    (x, y) = (box.width * (180.0 + longitude) / 360.0, box.height * (80.0 - latitude) / 160.0)
-    expect (hex(tab.color_at(map, x, y)) == "#ff6f61") == is_solid
+  for (longitude, latitude, is_solid) in [(-9, 39, true), (131, -12, false)] {
+    color = color_in(tab, :map_of_cats, map_point(longitude, latitude))
+    expect (hex(color) == "#ff6f61") == is_solid
   }
 
   tab.click(css(".cards a", showing: "Miso"))
@@ -55,14 +53,10 @@ test "a link opens the home that deal.tests has for its number" {
 // The page's words, less the cat's number, and its colors wherever one of these homes could show.
 fn on_show(tab: BrowserTab, number: Int, suspects: [Puzzle]) -> Text {
   var shown = tab.screen().replace("cat={number}", "").replace("No. {number}", "")
-  map = css(".latitude canvas")
-  box = tab.bounding_box(css(".latitude .face"))
   for suspect in suspects {
-    x = box.width * F64(180 + suspect.city.longitude) / 360.0
-    y = box.height * F64(80 - suspect.city.latitude) / 160.0
     cat = nap_at(suspect.home, suspect.tip) else panic("the cat is out")
-    shown.add(hex(tab.color_at(map, x, y)))
-    shown.add(hex(floor_color(tab, "The model room", cat.x, cat.y)))
+    shown.add(hex(color_in(tab, :latitude_dial, city_point(suspect.city))))
+    shown.add(hex(floor_color(tab, :model_room, cat.x, cat.y)))
   }
 
   shown

@@ -4,6 +4,7 @@ import test_tabs { BoundingBox, BrowserTab, css }
 import ./art/pen { Point }
 import ./helpers/gestures { Hand, middle_of, point_to, press_at, scroll_page, scroll_to_foot }
 import ./helpers/moves { ask_at, mark_at, open_sized, pin_miso, set_dials }
+import ./helpers/pixels { map_point, pixel_of }
 import ./helpers/readings { dials_of, slider_value, text_of }
 import ./rules/calendar { Day, Minute, earliest, latest }
 import ./rules/sun { Bearing, Latitude }
@@ -14,9 +15,10 @@ fn places_of_dials(tab: BrowserTab) -> List<BoundingBox> {
   tab.bounding_boxes(css(".face, .slider button, .slider input"))
 }
 
-// The map runs from 80°N to 80°S.
-fn on_map(map: BoundingBox, latitude: F64) -> Point {
-  Point(map.x + map.width / 2.0, map.y + map.height * (80.0 - latitude) / 160.0)
+// Where a latitude is on the screen, halfway across the dial's map.
+fn place_of(tab: BrowserTab, latitude: Int) -> Point {
+  map = tab.bounding_box(css(".latitude .face"))
+  Point(map.x, map.y) + pixel_of(tab, :latitude_dial, map_point(0, latitude))
 }
 
 test "at the foot of the page, a slow drag north on the map never turns back" {
@@ -26,10 +28,11 @@ test "at the foot of the page, a slow drag north on the map never turns back" {
   pin_miso(tab)
   scroll_to_foot(tab)
   map = tab.bounding_box(css(".latitude .face"))
-  var place = on_map(map, 0.0), latitude = -90
+  end = place_of(tab, 48)
+  var place = place_of(tab, 0), latitude = -90
   point_to(tab, place)
   tab.pointer_down()
-  while place.y > on_map(map, 48.0).y {
+  while place.y > end.y {
     place.y -= 1.0
     point_to(tab, place)
     reached = slider_value(tab, "Latitude")
@@ -46,7 +49,7 @@ test "at the foot of the page, a press on the map at 39°N stays there as the po
   tab = open_sized(width, height)
   pin_miso(tab)
   scroll_to_foot(tab)
-  place = on_map(tab.bounding_box(css(".latitude .face")), 39.0)
+  place = place_of(tab, 39)
   point_to(tab, place)
   tab.pointer_down()
   point_to(tab, place + Point(1.0, 0.0))

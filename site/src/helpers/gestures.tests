@@ -1,16 +1,20 @@
 // What a mouse or a finger does, where it matters just where it lands.
-import test_tabs { BrowserTab, css, role }
+import test_tabs { BrowserTab, css }
 import ../art/pen { Point }
-import ./pixels { pixel_of }
+import ./pixels { Canvas, floor_point, pixel_of }
 
-pub type Hand = mouse | finger
-
-pub fn click_floor(tab: BrowserTab, x: Int, y: Int) {
-  pixel = pixel_of(tab, "The snapshot", x, y)
-  tab.point_at(role(:img, "The snapshot"), pixel.x, pixel.y)
+// The pixel counts from the target's corner.
+pub fn click_at(tab: BrowserTab, target: Str, pixel: Point) {
+  tab.point_at(target, pixel.x, pixel.y)
   tab.pointer_down()
   tab.pointer_up()
 }
+
+pub fn click_in(tab: BrowserTab, canvas: Canvas, point: Point) {
+  click_at(tab, canvas.target, pixel_of(tab, canvas, point))
+}
+
+pub fn click_floor(tab: BrowserTab, x: Int, y: Int) { click_in(tab, :snapshot, floor_point(x, y)) }
 
 pub fn middle_of(tab: BrowserTab, target: Str) -> Point {
   box = tab.bounding_box(target)
@@ -30,15 +34,13 @@ pub fn point_to(tab: BrowserTab, place: Point) {
   tab.point_at(front, point.x, point.y)
 }
 
+pub type Hand = mouse | finger
+
 pub fn press_at(tab: BrowserTab, hand: Hand, place: Point) {
+  (front, point) = in_front(tab, place)
   match hand {
-    :mouse => {
-      point_to(tab, place)
-      tab.pointer_down()
-      tab.pointer_up()
-    }
+    :mouse => click_at(tab, front, point)
     :finger => {
-      (front, point) = in_front(tab, place)
       tab.finger_down(front, point.x, point.y)
       tab.finger_up()
     }

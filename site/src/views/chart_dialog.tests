@@ -1,9 +1,8 @@
 import test_tabs { BrowserTab, css, open_tab, role }
 import ../art/chart { on_chart }
-import ../art/pen { Point }
-import ../helpers/gestures { click_floor }
+import ../helpers/gestures { click_floor, click_in }
 import ../helpers/moves { ask_at, mark_at, miss_olive }
-import ../helpers/pixels { hex }
+import ../helpers/pixels { color_in, hex }
 import ../helpers/readings { album, dials_of, slider_value, text_of }
 import ../rules/calendar { twin_day }
 import ../rules/room { nap_at }
@@ -11,22 +10,8 @@ import ../rules/sun { Home }
 
 with test_tabs
 
-fn plot() -> Text { role(:img, "Homes that fit the marks") }
-
-fn pixel_for(tab: BrowserTab, day: Int, latitude: Int) -> Point {
-  on_chart(day, latitude) * (tab.bounding_box(plot()).width / chart.width)
-}
-
 fn glows(tab: BrowserTab, day: Int, latitude: Int) -> Bool {
-  pixel = pixel_for(tab, day, latitude)
-  tab.color_at(plot(), pixel.x, pixel.y).r > 180
-}
-
-fn pick(tab: BrowserTab, day: Int, latitude: Int) {
-  pixel = pixel_for(tab, day, latitude)
-  tab.point_at(plot(), pixel.x, pixel.y)
-  tab.pointer_down()
-  tab.pointer_up()
+  color_in(tab, :chart, on_chart(day, latitude)).r > 180
 }
 
 // Miso's noon sun is 37° from overhead, as it is that day at 34°S, and in December at 13°N.
@@ -52,7 +37,7 @@ test "a click on the glow sets the dials, and a click in the dark doesn't" {
   tab = open_tab("/")
   mark_at(tab, 0)
   tab.click("Chart (+1 clue)")
-  for latitude in [0, -34] { pick(tab, 256, latitude) }
+  for latitude in [0, -34] { click_in(tab, :chart, on_chart(256, latitude)) }
 
   expect dials_of(tab).starts_with("34°S | ") and dials_of(tab).ends_with(" | 7° N")
   expect tab.count(css(".gap.snug")) == 1
@@ -105,8 +90,8 @@ test "however a home is taken from the chart, it's never one that's been refused
     tab.click("Chart")
     match way {
       :best_fit => tab.click("Try the best fit")
-      :same_date => pick(tab, day, latitude)
-      :twin_date => pick(tab, twin_day(day), latitude)
+      :same_date => click_in(tab, :chart, on_chart(day, latitude))
+      :twin_date => click_in(tab, :chart, on_chart(twin_day(day), latitude))
     }
 
     expect tab.count(role(:dialog)) == 0 and tab.is_enabled("This is the place")
@@ -123,7 +108,7 @@ test "a home that has a cat when a snapshot has none isn't lit, picked or the be
   for minute in [-60, 240] { ask_at(tab, minute) }
   tab.click("Chart")
   expect not glows(tab, 268, -65) and not glows(tab, twin_day(268), -65) and glows(tab, 252, 67)
-  pick(tab, 268, -65)
+  click_in(tab, :chart, on_chart(268, -65))
   expect not dials_of(tab).starts_with("65°S | 26 September")
   if tab.count(role(:dialog)) == 0 { tab.click("Chart") }
   tab.click("Try the best fit")
@@ -139,8 +124,7 @@ test "a home that has a cat when a snapshot has none isn't lit, picked or the be
 // What the chart shows at some homes that fit Miso's noon mark, and some that don't.
 fn colors(tab: BrowserTab) -> List<Text> {
   [(256, 39), (256, -34), (340, 14), (200, 58), (200, -16), (256, 0)].map(((day, latitude)) => {
-    pixel = pixel_for(tab, day, latitude)
-    hex(tab.color_at(plot(), pixel.x, pixel.y))
+    hex(color_in(tab, :chart, on_chart(day, latitude)))
   })
 }
 

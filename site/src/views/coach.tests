@@ -66,7 +66,7 @@ test "the reason that's given for an empty snapshot is true whether or not its f
   )
   tab = open_tab("/?cat={number}")
   ask_at(tab, minute)
-  expect (floor_color(tab, "The snapshot", x, y).r > 240) == is_lit
+  expect (floor_color(tab, :snapshot, x, y).r > 240) == is_lit
   expect text_of(tab, ".advice").starts_with("The cat needs room in the very middle of a sunbeam.")
 }
 

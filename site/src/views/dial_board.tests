@@ -2,7 +2,7 @@ import test_tabs { BrowserTab, css, open_tab }
 import ../art/pen { Point }
 import ../helpers/gestures { click_floor }
 import ../helpers/moves { ask_at, mark_at, pin_miso, set_dials }
-import ../helpers/pixels { floor_color, hex }
+import ../helpers/pixels { Canvas, color_in, floor_color, hex, map_point }
 import ../helpers/readings { dials_of, pinned_in, text_of }
 
 with test_tabs
@@ -86,7 +86,7 @@ test "a drag down the map stops at 70°S" {
 test "with the true home on its dials, the model lights the same tiles as the snapshot" {
   tab = open_tab("/")
   ask_at(tab, 120)
-  expect floor_color(tab, "The model room", -60, 115).r < 100
+  expect floor_color(tab, :model_room, -60, 115).r < 100
   set_dials(tab, 39, 256, 187)
   expect tab.texts(css(".model .tag")) == ["Model at 14:00 Sunbeam on D3"]
 
@@ -95,26 +95,24 @@ test "with the true home on its dials, the model lights the same tiles as the sn
     (-60, 122, true), (-60, 130, false), (-132, 115, true), (-144, 115, false), (-44, 115, true),
     (-32, 115, false),
   ] {
-    expect (floor_color(tab, "The model room", x, y).r > 180) == is_lit
-    expect (floor_color(tab, "The snapshot", x, y).r > 240) == is_lit
+    expect (floor_color(tab, :model_room, x, y).r > 180) == is_lit
+    expect (floor_color(tab, :snapshot, x, y).r > 240) == is_lit
   }
-}
-
-fn dial_color(tab: BrowserTab, dial: Str, across: F64, down: F64) -> Text {
-  canvas = css(".{dial} canvas")
-  box = tab.bounding_box(css(".{dial} .face"))
-  hex(tab.color_at(canvas, box.width * across, box.height * down))
 }
 
 test "each dial's knob is drawn at its setting" {
   tab = open_tab("/")
-  knobs = [("latitude", 0.022, 0.76), ("date", 0.93, 0.5), ("window", 0.08, 0.5)]
-  expect knobs.all(((dial, x, y)) => dial_color(tab, dial, x, y) != "#eaf4ff")
+  knobs = [
+    (Canvas.latitude_dial, Point(6.5, 106.4)),
+    (Canvas.date_dial, Point(130.2, 70.0)),
+    (Canvas.window_dial, Point(11.2, 70.0)),
+  ]
+  expect knobs.all(((dial, point)) => hex(color_in(tab, dial, point)) != "#eaf4ff")
   set_dials(tab, -40, 91, 270)
-  expect knobs.all(((dial, x, y)) => dial_color(tab, dial, x, y) == "#eaf4ff")
+  expect knobs.all(((dial, point)) => hex(color_in(tab, dial, point)) == "#eaf4ff")
 
   // At 40°S, the noon sun is at the top of the compass.
-  expect dial_color(tab, "window", 0.5, 0.07) == "#ffcf6b"
+  expect hex(color_in(tab, :window_dial, Point(70.0, 9.8))) == "#ffcf6b"
 }
 
 test "with a pin in, the latitude skips those that don't hold, and stops at the last" {
@@ -229,19 +227,17 @@ test "the widest gap is far off if the model's sun is down at another mark's tim
   expect text_of(tab, ".widest") == "Widest gap far off"
 }
 
-// The point is in the picture's own units, of which a degree or a day takes about one.
-fn is_shaded(tab: BrowserTab, dial: Str, point: Point) -> Bool {
-  scale = tab.bounding_box(css(".{dial} .face")).height / 140.0
-  tab.color_at(css(".{dial} canvas"), point.x * scale, point.y * scale).b < 70
+fn is_shaded(tab: BrowserTab, dial: Canvas, point: Point) -> Bool {
+  color_in(tab, dial, point).b < 70
 }
 
 fn lit_latitudes(tab: BrowserTab, among: [Int]) -> List<Int> {
-  among.filter(it => not is_shaded(tab, "latitude", Point(60.0, 70.0 - F64(it) * 0.875)))
+  among.filter(it => not is_shaded(tab, :latitude_dial, map_point(-106, it)))
 }
 
 fn lit_days(tab: BrowserTab, among: [Int]) -> List<Int> {
   hub = Point(70.0, 70.0)
-  among.filter(it => not is_shaded(tab, "date", hub.toward(F64(it) * 360.0 / 365.0, 68.0)))
+  among.filter(it => not is_shaded(tab, :date_dial, hub.toward(F64(it) * 360.0 / 365.0, 68.0)))
 }
 
 test "the map and the year shade out just what doesn't hold the pin, until it comes out" {

@@ -1,7 +1,8 @@
-import test_tabs { BrowserTab, open_tab, role }
+import test_tabs { BrowserTab, open_tab }
 import ../art/camera { Place, project }
+import ../art/pen { Point }
 import ../helpers/moves { ask_at, mark_at, pin_miso, set_dials }
-import ../helpers/pixels { floor_color, hex, pixel_of }
+import ../helpers/pixels { Canvas, color_in, floor_color, floor_point, hex }
 import ../helpers/readings { text_of }
 import ../rules/deal { deal }
 import ../rules/plain_sun { landing_of }
@@ -20,9 +21,9 @@ test "the model says why it has no sunbeam" {
 
 test "the track has a dot where the cat would be at 09:00" {
   tab = open_tab("/")
-  expect hex(floor_color(tab, "The model room", 141, 100)) != "#eaf4ff"
+  expect hex(floor_color(tab, :model_room, 141, 100)) != "#eaf4ff"
   set_dials(tab, 45, 80, 180)
-  expect hex(floor_color(tab, "The model room", 141, 100)) == "#eaf4ff"
+  expect hex(floor_color(tab, :model_room, 141, 100)) == "#eaf4ff"
 }
 
 test "a mark's ring goes round the model's beam at the mark's time, whatever the clock says" {
@@ -30,10 +31,8 @@ test "a mark's ring goes round the model's beam at the mark's time, whatever the
   mark_at(tab, -180)
   tab.type("Time of day", "120")
   set_dials(tab, 45, 80, 180)
-  model = role(:img, "The model room")
-  middle = pixel_of(tab, "The model room", 141, 100)
-  radius = 12.0 * tab.bounding_box(model).width / 720.0
-  expect hex(tab.color_at(model, middle.x - radius, middle.y)) == "#ff6f61"
+  rim = floor_point(141, 100) - Point(12.0, 0.0)
+  expect hex(color_in(tab, :model_room, rim)) == "#ff6f61"
 }
 
 // Two points on each side of the window's frame, and a step along the floor into its light.
@@ -43,12 +42,6 @@ const frame = [
   (-50.0, 55.0, Place(1.5, 0.0, 0.0)), (-50.0, 145.0, Place(1.5, 0.0, 0.0)),
   (50.0, 55.0, Place(-1.5, 0.0, 0.0)), (50.0, 145.0, Place(-1.5, 0.0, 0.0)),
 ]
-
-fn redness(tab: BrowserTab, picture: Str, place: Place) -> Int {
-  canvas = role(:img, picture)
-  pixel = project(place) * (tab.bounding_box(canvas).width / camera.width)
-  tab.color_at(canvas, pixel.x, pixel.y).r
-}
 
 test "in both rooms, the patch's edges are within 1.5 cm of where the sun puts them" {
   set_time_limit(120s)
@@ -69,20 +62,18 @@ test "in both rooms, the patch's edges are within 1.5 cm of where the sun puts t
   for (across, height, inward) in frame {
     (x, y) = landing_of(home, minute, across, height) else panic("the sun is down")
     edge = Place(x, y, 0.0)
-    for (picture, sunlit) in [("The snapshot", 240), ("The model room", 180)] {
-      expect redness(tab, picture, edge - inward) <= sunlit
-      expect redness(tab, picture, edge + inward) > sunlit
+    for (picture, sunlit) in [(Canvas.snapshot, 240), (Canvas.model_room, 180)] {
+      expect color_in(tab, picture, project(edge - inward)).r <= sunlit
+      expect color_in(tab, picture, project(edge + inward)).r > sunlit
     }
   }
 }
 
 // Whether this color shows between `left` and `right`, at the height of the times.
-fn has_ink(tab: BrowserTab, picture: Str, left: Int, right: Int, color: Str) -> Bool {
-  canvas = role(:img, picture)
-  scale = tab.bounding_box(canvas).width / camera.width
+fn has_ink(tab: BrowserTab, picture: Canvas, left: Int, right: Int, color: Str) -> Bool {
   List
     .filled_by(right - left, it => F64(left + it))
-    .any(x => [239.0, 243.0].any(y => hex(tab.color_at(canvas, x * scale, y * scale)) == color))
+    .any(x => [239.0, 243.0].any(y => hex(color_in(tab, picture, Point(x, y))) == color))
 }
 
 // The marks are 46 units apart, at 372 and 326, and a time is about as wide as that.
@@ -90,17 +81,14 @@ test "in both rooms, there's a space between Miso's 12:00 and 13:00" {
   tab = open_tab("/")
   for minute in [0, 60] { mark_at(tab, minute) }
   ask_at(tab, -180)
-  for (picture, color) in [("The model room", "#ff6f61"), ("The snapshot", "#ffffff")] {
+  for (picture, color) in [(Canvas.model_room, "#ff6f61"), (Canvas.snapshot, "#ffffff")] {
     expect has_ink(tab, picture, 295, 305, color) and has_ink(tab, picture, 356, 366, color)
     expect not has_ink(tab, picture, 337, 348, color)
   }
 }
 
 fn has_pushpin(tab: BrowserTab, x: Int, y: Int) -> Bool {
-  canvas = role(:img, "The model room")
-  scale = tab.bounding_box(canvas).width / camera.width
-  point = pixel_of(tab, "The model room", x, y)
-  hex(tab.color_at(canvas, point.x + 9.0 * scale, point.y - 6.0 * scale)) == "#ffcf6b"
+  hex(color_in(tab, :model_room, floor_point(x, y) + Point(9.0, -6.0))) == "#ffcf6b"
 }
 
 test "the model room names the pinned mark, and has a pin in that mark alone" {

@@ -1,7 +1,8 @@
 import json
 import test_tabs { BrowserTab, css, open_blank_tab, open_tab, role }
+import ../art/pen { Point }
 import ../helpers/moves { answer_with, ask_at, give_up_on, mark_at, pin_miso }
-import ../helpers/pixels { hex }
+import ../helpers/pixels { city_point, color_in, hex }
 import ../helpers/readings { dials_of, pinned_in, text_of }
 import ../rules/casebook { Casebook }
 import ../rules/cities { City }
@@ -21,13 +22,10 @@ fn paws_of(tab: BrowserTab, number: Int) -> Text {
 
 // Each of these pins is told by the colors of its middle and of its rim.
 fn pins_at(tab: BrowserTab, cities: [City]) -> List<Text> {
-  map = role(:img, "A map of their homes")
-  box = tab.bounding_box(map)
   cities.map(city => {
-    x = box.width * F64(180 + city.longitude) / 360.0
-    y = box.height * F64(80 - city.latitude) / 160.0
-    has_rim = tab.color_at(map, x, y - box.height * pin_radius / world.height).r > 180
-    is_filled = hex(tab.color_at(map, x, y)) == "#ff6f61"
+    middle = city_point(city)
+    has_rim = color_in(tab, :map_of_cats, Point(middle.x, middle.y - pin_radius)).r > 180
+    is_filled = hex(color_in(tab, :map_of_cats, middle)) == "#ff6f61"
     if is_filled { "solid" } else if has_rim { "hollow" } else { "none" }
   })
 }

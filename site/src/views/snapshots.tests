@@ -1,8 +1,8 @@
-import test_tabs { BrowserTab, css, open_tab, role }
+import test_tabs { BrowserTab, css, open_tab }
 import ../art/pen { Point }
-import ../helpers/gestures { click_floor }
+import ../helpers/gestures { click_at, click_floor }
 import ../helpers/moves { ask_at, mark_at, set_dials }
-import ../helpers/pixels { floor_color, hex, pixel_of }
+import ../helpers/pixels { Canvas, color_in, floor_color, floor_point, hex, pixel_of }
 import ../helpers/readings { album, text_of }
 import ../rules/deal { deal }
 import ../rules/room { nap_at }
@@ -22,18 +22,16 @@ test "a snapshot shows the cat in its patch of sun" {
   tab = open_tab("/")
   ask_at(tab, 120)
   expect tab.texts(css(".print .tag")) == ["14:00 Miso is asleep on D3"]
-  expect hex(floor_color(tab, "The snapshot", -59, 79)) == "#ee9440"
-  expect floor_color(tab, "The snapshot", -110, 105).r > 240
-  expect floor_color(tab, "The snapshot", 110, 105).r < 210
+  expect hex(floor_color(tab, :snapshot, -59, 79)) == "#ee9440"
+  expect floor_color(tab, :snapshot, -110, 105).r > 240
+  expect floor_color(tab, :snapshot, 110, 105).r < 210
 }
 
 test "at 15:00 the hour hand of the clock on the wall points to the right" {
   tab = open_tab("/")
   ask_at(tab, 180)
-  photo = role(:img, "The snapshot")
-  scale = tab.bounding_box(photo).width / 720.0
-  expect tab.color_at(photo, 539.0 * scale, 78.0 * scale).r < 80
-  expect tab.color_at(photo, 521.0 * scale, 78.0 * scale).r > 180
+  expect color_in(tab, :snapshot, Point(539.0, 78.0)).r < 80
+  expect color_in(tab, :snapshot, Point(521.0, 78.0)).r > 180
 }
 
 test "the same snapshot can't be asked for twice, but the next minute's can" {
@@ -89,12 +87,12 @@ test "a click on the cat marks its middle, and the mark turns green when the mod
   expect album(tab) == ["14:00 unmarked"]
   click_floor(tab, -45, 90)
   expect album(tab) == ["14:00 62 cm off"]
-  expect hex(floor_color(tab, "The snapshot", -62, 81)) == "#ff6f61"
-  expect hex(floor_color(tab, "The model room", -62, 81)) == "#ff6f61"
+  expect hex(floor_color(tab, :snapshot, -62, 81)) == "#ff6f61"
+  expect hex(floor_color(tab, :model_room, -62, 81)) == "#ff6f61"
 
   set_dials(tab, 39, 256, 187)
   expect album(tab) == ["14:00 0 cm off"]
-  expect hex(floor_color(tab, "The model room", -62, 81)) == "#7ff0b0"
+  expect hex(floor_color(tab, :model_room, -62, 81)) == "#7ff0b0"
   set_dials(tab, 70, 354, 187)
   expect album(tab) == ["14:00 far off"]
 }
@@ -104,10 +102,10 @@ test "a mark that misses the cat stays where it was put, until it's moved" {
   set_dials(tab, 39, 256, 187)
   ask_at(tab, 120)
   click_floor(tab, 100, 200)
-  expect hex(floor_color(tab, "The model room", 100, 200)) == "#ff6f61"
+  expect hex(floor_color(tab, :model_room, 100, 200)) == "#ff6f61"
   tab.click("Mark the cat")
   expect album(tab) == ["14:00 0 cm off"]
-  expect hex(floor_color(tab, "The model room", 100, 200)) != "#ff6f61"
+  expect hex(floor_color(tab, :model_room, 100, 200)) != "#ff6f61"
 }
 
 test "each marked snapshot shows the sun's height, going by the mark and not the cat" {
@@ -132,7 +130,7 @@ test "there's no marking a wall, or a snapshot that has no cat" {
 test "a click on the top of a black cat's back marks the cat" {
   tab = open_tab("/?cat=7")
   ask_at(tab, -100)
-  expect floor_color(tab, "The snapshot", -2, 12).r < 80
+  expect floor_color(tab, :snapshot, -2, 12).r < 80
   click_floor(tab, -2, 12)
   expect text_of(tab, ".advice").starts_with("Many homes fit one mark")
 }
@@ -141,7 +139,7 @@ test "a click on the top of a black cat's back marks the cat" {
 fn edge_of_cat(tab: BrowserTab, middle: Point, degrees: Int) -> Point {
   for distance in reverse 0..64 {
     pixel = middle.toward(F64(degrees), F64(distance))
-    if tab.color_at(role(:img, "The snapshot"), pixel.x, pixel.y).r < 70 { return pixel }
+    if tab.color_at(Canvas.snapshot.target, pixel.x, pixel.y).r < 70 { return pixel }
   }
 
   panic("there's no cat")
@@ -158,12 +156,10 @@ test "wherever the cat lies, a click anywhere round its edge marks its middle" {
   set_dials(tab, home.latitude, home.day, home.facing)
   ask_at(tab, minute)
 
-  middle = pixel_of(tab, "The snapshot", cat.x, cat.y)
+  middle = pixel_of(tab, :snapshot, floor_point(cat.x, cat.y))
   for pixel in List.filled_by(24, step => edge_of_cat(tab, middle, step * 15)) {
     click_floor(tab, -150, 150)
-    tab.point_at(role(:img, "The snapshot"), pixel.x, pixel.y)
-    tab.pointer_down()
-    tab.pointer_up()
+    click_at(tab, Canvas.snapshot.target, pixel)
     expect text_of(tab, ".gap") == "0 cm off"
   }
 }

@@ -1,6 +1,8 @@
-import test_tabs { BrowserTab, css, open_blank_tab, role, wait }
+import test_tabs { BrowserTab, open_blank_tab, wait }
+import ../art/pen { Point }
+import ../helpers/gestures { click_at }
 import ../helpers/moves { give_up }
-import ../helpers/pixels { floor_color, hex }
+import ../helpers/pixels { Canvas, color_in, floor_color, hex, pixel_of }
 import ../helpers/readings { slider_value, text_of }
 
 with test_tabs
@@ -35,12 +37,12 @@ test "winding the year stops it, and shows that day's naps" {
   tab.type("Day of the year", "171")
   wait(1s)
   expect text_of(tab, ".parade .tag") == "21 June 5 h 58 min of naps"
-  expect hex(floor_color(tab, "A year of naps", 132, 53)) != "#ee9440"
-  expect floor_color(tab, "A year of naps", 50, 110).r < 240
+  expect hex(floor_color(tab, :parade, 132, 53)) != "#ee9440"
+  expect floor_color(tab, :parade, 50, 110).r < 240
   tab.type("Day of the year", "256")
   expect text_of(tab, ".parade .tag") == "14 September 7 h 37 min of naps"
-  expect hex(floor_color(tab, "A year of naps", 132, 53)) == "#ee9440"
-  expect floor_color(tab, "A year of naps", 50, 110).r > 240
+  expect hex(floor_color(tab, :parade, 132, 53)) == "#ee9440"
+  expect floor_color(tab, :parade, 50, 110).r > 240
 }
 
 test "the year of a cat in Tromsø has days with no naps" {
@@ -52,30 +54,28 @@ test "the year of a cat in Tromsø has days with no naps" {
 test "a day with a sunbeam that's too long to nap in isn't said to have no sunbeam" {
   tab = open_ending(is_motion_reduced: true, cat: 11)
   tab.type("Day of the year", "66")
-  expect floor_color(tab, "A year of naps", -50, 260).r > 240
+  expect floor_color(tab, :parade, -50, 260).r > 240
   expect text_of(tab, ".parade .tag") == "8 March No naps today"
 }
 
-fn strip_color(tab: BrowserTab, day: F64, hour: F64) -> Text {
-  strip = role(:img, "The hours of each day's naps")
-  box = tab.bounding_box(strip)
-  hex(tab.color_at(strip, box.width * day / 365.0, box.height * (hour - 4.0) / 16.0 * 60.0 / 76.0))
+// The year runs across the strip, and 04:00 to 20:00 takes its top 60 units.
+fn strip_point(day: F64, hour: F64) -> Point {
+  Point(Canvas.strip.width * day / 365.0, 60.0 * (hour - 4.0) / 16.0)
 }
 
 // On 21 June, Miso naps from 09:55 to 15:52.
 test "with reduced motion, the whole year is shown at once" {
   tab = open_ending(is_motion_reduced: true)
   expect text_of(tab, ".parade b") == "31 December" and tab.is_visible("Play")
-  expect [9.2, 10.5, 15.2, 16.5].map(hour => strip_color(tab, 171.0, hour))
+  expect [9.2, 10.5, 15.2, 16.5].map(hour => hex(color_in(tab, :strip, strip_point(171.0, hour))))
     == ["#17365d", "#ffe066", "#ffe066", "#17365d"]
 }
 
+// The click goes to the slider, which lies unseen over the strip and is a little longer.
 fn click_strip(tab: BrowserTab, day: Int) {
-  (strip, slider) = (tab.bounding_box(css(".strip canvas")), tab.bounding_box("Day of the year"))
-  x = strip.x + strip.width * (F64(day) + 0.5) / 365.0
-  tab.point_at("Day of the year", x - slider.x, 10.0)
-  tab.pointer_down()
-  tab.pointer_up()
+  overhang = tab.bounding_box(Canvas.strip.target).x - tab.bounding_box("Day of the year").x
+  pixel = pixel_of(tab, :strip, strip_point(F64(day) + 0.5, 8.0))
+  click_at(tab, "Day of the year", pixel + Point(overhang, 0.0))
 }
 
 test "a click on the strip's label for January goes to the middle of January" {
