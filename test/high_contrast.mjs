@@ -1,21 +1,13 @@
 #!/usr/bin/env node
-// Reads the screen with forced colors on, as in Windows' contrast themes.
+// Reads the words on the screen with forced colors on, as in Windows' contrast themes.
 import assert from "node:assert/strict"
 import { test } from "node:test"
-import { inTheme, pawsIn, textsIn } from "./support/screen.mjs"
+import { inTheme, textsIn } from "./support/screen.mjs"
 
 for (const scheme of ["light", "dark"]) {
   const theme = { "forced-colors": "active", "prefers-color-scheme": scheme }
 
-  test(`in the ${scheme} theme, a cat that's given up has no earned paw`, () =>
-    inTheme(theme, async tab => {
-      await tab.visit("/?cat=3")
-      await tab.click("Give up")
-      await tab.click("Show me")
-      assert.equal(await pawsIn(tab, ".address"), "hollow hollow hollow")
-    }))
-
-  test(`in the ${scheme} theme, three snapshots can be read, and earn two paws`, () =>
+  test(`in the ${scheme} theme, three snapshots can be read`, () =>
     inTheme(theme, async tab => {
       await tab.visit("/?cat=1")
       for (const minute of [0, 120, 180]) await tab.markAt(minute)
@@ -23,12 +15,6 @@ for (const scheme of ["light", "dark"]) {
         (await textsIn(tab, ".thumbnail")).filter(it => it.isReadable).map(it => it.words),
         ["12:00", "57 cm off", "14:00", "62 cm off", "15:00", "83 cm off"],
       )
-
-      await tab.setDials(39, 256, 187)
-      await tab.click("This is the place")
-      assert.equal(await pawsIn(tab, ".address"), "solid solid hollow")
-      await tab.click("1 found")
-      assert.equal(await pawsIn(tab, ".cards"), "solid solid hollow")
     }))
 
   test(`in the ${scheme} theme, every word on each screen can be read`, () =>

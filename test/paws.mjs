@@ -1,5 +1,5 @@
 #!/usr/bin/env node
-// Counts the paws on the screen by their shape, for each score that a found cat can have.
+// Counts the paws on the screen by their shape, for each score.
 import assert from "node:assert/strict"
 import { test } from "node:test"
 import { inTheme, pawsIn } from "./support/screen.mjs"
@@ -19,5 +19,10 @@ for (const [colors, scheme] of [["none", "dark"], ["active", "light"], ["active"
         assert.equal(await pawsIn(tab, ".cards"), paws)
         await tab.run(() => localStorage.clear())
       }
+
+      await tab.visit("/?cat=3")
+      await tab.click("Give up")
+      await tab.click("Show me")
+      assert.equal(await pawsIn(tab, ".address"), "hollow hollow hollow")
     }))
 }

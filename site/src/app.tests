@@ -1,54 +1,12 @@
+// What goes for the page as a whole: that it keeps the secret, and fits its window.
 import test_tabs { BrowserTab, css, open_blank_tab, open_tab, role, wait }
-import ./helpers/moves { ask_at, find_miso, give_up, give_up_on, mark_at, pin_miso, set_dials }
-import ./helpers/pixels { city_point, color_in, floor_color, hex, map_point }
+import ./helpers/moves { ask_at, mark_at, pin_miso, set_dials }
+import ./helpers/pixels { city_point, color_in, floor_color, hex }
 import ./helpers/readings { text_of }
 import ./rules/deal { Puzzle, deal }
 import ./rules/room { nap_at }
 
 with test_tabs
-
-test "the help's example is what the model shows" {
-  tab = open_tab("/")
-  tab.click("How to play")
-  expect tab.has_text(role(:dialog), "two and a half tiles away lives at 45°")
-  expect tab.has_text(role(:dialog), "Pin a mark in the album, for free")
-  tab.click("Back to the cat")
-  set_dials(tab, 45, 80, 180)
-  expect text_of(tab, ".model .tag") == "Model at 12:00 Sunbeam on F3"
-}
-
-test "a cat that's found gets a solid pin, and one that's given up on doesn't" {
-  set_time_limit(120s)
-  tab = open_tab("/")
-  tab.click("0 found")
-  expect tab.has_text(role(:dialog), "None yet.")
-  tab.click("Close")
-  find_miso(tab)
-  give_up_on(tab, 2)
-  tab.click("1 found")
-  expect text_of(tab, ".cards a")
-    == "No. 1, Miso Lisbon, 39°N | No. 2, Magellan Darwin, 12°S Given up"
-
-  for (longitude, latitude, is_solid) in [(-9, 39, true), (131, -12, false)] {
-    color = color_in(tab, :map_of_cats, map_point(longitude, latitude))
-    expect (hex(color) == "#ff6f61") == is_solid
-  }
-
-  tab.click(css(".cards a", showing: "Miso"))
-  expect tab.is_visible("Miso lives in Lisbon, Portugal") and tab.count(role(:dialog)) == 0
-}
-
-test "a link opens the home that deal.tests has for its number" {
-  (number, heading, home) = each(
-    (2, "Magellan lives in Darwin, Australia", "12°S, 7 February, facing 261° W"),
-    (42, "Pepper lives in Quito, Ecuador", "0°, 31 January, facing 136° SE"),
-    (999, "Ptolemy lives in Hanoi, Vietnam", "21°N, 1 February, facing 143° SE"),
-  )
-  tab = open_tab("/?cat={number}")
-  tab.set_frame_rate(2)
-  give_up(tab)
-  expect tab.is_visible(heading) and text_of(tab, ".truth b") == home
-}
 
 // The page's words, less the cat's number, and its colors wherever one of these homes could show.
 fn on_show(tab: BrowserTab, number: Int, suspects: [Puzzle]) -> Text {

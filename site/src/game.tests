@@ -1,5 +1,6 @@
+// Saving, two tabs that share a save, and which cat an address opens.
 import json
-import test_tabs { BrowserTab, becomes_true, open_blank_tab, open_tab, role, wait }
+import test_tabs { BrowserTab, becomes_true, css, open_blank_tab, open_tab, role, wait }
 import ./helpers/moves { answer_with, ask_at, find_miso, give_up_on, mark_at, set_dials }
 import ./helpers/readings { album, text_of }
 import ./rules/casebook { Casebook }
@@ -111,6 +112,16 @@ test "a tab that slept through another's moves can't win a case that's over, or 
   expect saved_in(tab) == json.decode<Casebook>(first_save)
 }
 
+test "snapshots outlast a reload, and two tabs add to the same case" {
+  (first, second) = (open_tab("/?cat=5"), open_tab("/?cat=5"))
+  ask_at(first, 120)
+  ask_at(second, 180)
+  ask_at(first, 240)
+  second.visit("/")
+  expect second.is_visible("No. 5, Juniper")
+  expect second.texts(css(".album b")) == ["14:00", "15:00", "16:00"]
+}
+
 test "two tabs that look for different cats keep both cases" {
   set_time_limit(120s)
   (first, second) = (open_tab("/?cat=4"), open_tab("/?cat=7"))
@@ -138,6 +149,23 @@ test "a player with 998 cases behind them resumes the last, and can play it" {
   tab.click("Ask for a snapshot")
   expect tab.is_visible("No. 999, Ptolemy") and album(tab) == ["11:00 unmarked"]
   expect saved_in(tab).cases.size == 999
+}
+
+test "a link opens the home that deal.tests has for its number" {
+  (cat, heading, home) = each(
+    (2, "Magellan lives in Darwin, Australia", "12°S, 7 February, facing 261° W"),
+    (42, "Pepper lives in Quito, Ecuador", "0°, 31 January, facing 136° SE"),
+    (999, "Ptolemy lives in Hanoi, Vietnam", "21°N, 1 February, facing 143° SE"),
+  )
+  tab = open_blank_tab()
+  tab.set_frame_rate(2)
+  give_up_on(tab, cat)
+  expect tab.is_visible(heading) and text_of(tab, ".truth b") == home
+}
+
+test "a link to a cat that doesn't exist opens the first one" {
+  cat = each("0", "1000", "tom")
+  expect open_tab("/?cat={cat}").is_visible("No. 1, Miso")
 }
 
 test "a case that was left for a friend's link is resumed once the friend's cat is done" {

@@ -1,8 +1,8 @@
 import test_tabs { BrowserTab, css, open_tab }
 import ../art/pen { Point }
 import ../helpers/gestures { click_floor }
-import ../helpers/moves { ask_at, mark_at, pin_miso, set_dials }
-import ../helpers/pixels { Canvas, color_in, floor_color, hex, map_point }
+import ../helpers/moves { mark_at, pin_miso, set_dials }
+import ../helpers/pixels { Canvas, color_in, hex, map_point }
 import ../helpers/readings { dials_of, pinned_in, text_of }
 
 with test_tabs
@@ -81,23 +81,6 @@ test "a drag down the map stops at 70°S" {
   tab.pointer_up()
   tab.click("A degree south")
   expect dials_of(tab) == "70°S | 21 December | 150° SSE"
-}
-
-test "with the true home on its dials, the model lights the same tiles as the snapshot" {
-  tab = open_tab("/")
-  ask_at(tab, 120)
-  expect floor_color(tab, :model_room, -60, 115).r < 100
-  set_dials(tab, 39, 256, 187)
-  expect tab.texts(css(".model .tag")) == ["Model at 14:00 Sunbeam on D3"]
-
-  // The patch's far edge is 126 cm from the wall. At 115 cm, it runs from x = -138 to x = -38.
-  for (x, y, is_lit) in [
-    (-60, 122, true), (-60, 130, false), (-132, 115, true), (-144, 115, false), (-44, 115, true),
-    (-32, 115, false),
-  ] {
-    expect (floor_color(tab, :model_room, x, y).r > 180) == is_lit
-    expect (floor_color(tab, :snapshot, x, y).r > 240) == is_lit
-  }
 }
 
 test "each dial's knob is drawn at its setting" {

@@ -1,4 +1,4 @@
-import test_tabs { BrowserTab, open_tab }
+import test_tabs { BrowserTab, css, open_tab }
 import ../art/camera { Place, project }
 import ../art/pen { Point }
 import ../helpers/moves { ask_at, mark_at, pin_miso, set_dials }
@@ -33,6 +33,23 @@ test "a mark's ring goes round the model's beam at the mark's time, whatever the
   set_dials(tab, 45, 80, 180)
   rim = floor_point(141, 100) - Point(12.0, 0.0)
   expect hex(color_in(tab, :model_room, rim)) == "#ff6f61"
+}
+
+test "with the true home on its dials, the model lights the same tiles as the snapshot" {
+  tab = open_tab("/")
+  ask_at(tab, 120)
+  expect floor_color(tab, :model_room, -60, 115).r < 100
+  set_dials(tab, 39, 256, 187)
+  expect tab.texts(css(".model .tag")) == ["Model at 14:00 Sunbeam on D3"]
+
+  // The patch's far edge is 126 cm from the wall. At 115 cm, it runs from x = -138 to x = -38.
+  for (x, y, is_lit) in [
+    (-60, 122, true), (-60, 130, false), (-132, 115, true), (-144, 115, false), (-44, 115, true),
+    (-32, 115, false),
+  ] {
+    expect (floor_color(tab, :model_room, x, y).r > 180) == is_lit
+    expect (floor_color(tab, :snapshot, x, y).r > 240) == is_lit
+  }
 }
 
 // Two points on each side of the window's frame, and a step along the floor into its light.

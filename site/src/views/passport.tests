@@ -89,6 +89,10 @@ test "cats that are found or given up on are listed from north to south, and pin
   expect text_of(tab, ".clues") == "Clues used 0"
   tab.click("Next cat")
   expect text_of(tab, "header .muted") == "No. 4, Hypatia"
+
+  tab.click("3 found")
+  tab.click(css(".cards a", showing: "Miso"))
+  expect tab.count(role(:dialog)) == 0 and tab.is_visible("Miso lives in Lisbon, Portugal")
 }
 
 // Cat 3 lives north of cat 42, and cat 2 south of it. Cat 101 shares its city.

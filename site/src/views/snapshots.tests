@@ -64,21 +64,6 @@ test "moving the clock gives no free look at the cat, and a thumbnail sets the c
   expect tab.texts(css(".tag b")) == ["14:00", "Model at 14:00"]
 }
 
-test "snapshots outlast a reload, and two tabs add to the same case" {
-  (first, second) = (open_tab("/?cat=5"), open_tab("/?cat=5"))
-  ask_at(first, 120)
-  ask_at(second, 180)
-  ask_at(first, 240)
-  second.visit("/")
-  expect second.is_visible("No. 5, Juniper")
-  expect second.texts(css(".album b")) == ["14:00", "15:00", "16:00"]
-}
-
-test "a link to a cat that doesn't exist opens the first one" {
-  number = each("0", "1000", "tom")
-  expect open_tab("/?cat={number}").is_visible("No. 1, Miso")
-}
-
 // At 14:00 the untouched model's beam is at (-118, 54), which is 62 cm from the cat.
 test "a click on the cat marks its middle, and the mark turns green when the model meets it" {
   tab = open_tab("/")

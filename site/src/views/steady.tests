@@ -1,13 +1,13 @@
 // Turning a dial or the clock moves none of them on the screen.
 import random
 import test_tabs { BoundingBox, BrowserTab, css }
-import ./art/pen { Point }
-import ./helpers/gestures { Hand, middle_of, point_to, press_at, scroll_page, scroll_to_foot }
-import ./helpers/moves { ask_at, mark_at, open_sized, pin_miso, set_dials }
-import ./helpers/pixels { map_point, pixel_of }
-import ./helpers/readings { dials_of, slider_value, text_of }
-import ./rules/calendar { Day, Minute, earliest, latest }
-import ./rules/sun { Bearing, Latitude }
+import ../art/pen { Point }
+import ../helpers/gestures { Hand, middle_of, point_to, press_at, scroll_page, scroll_to_foot }
+import ../helpers/moves { ask_at, mark_at, open_sized, pin_miso, set_dials }
+import ../helpers/pixels { map_point, pixel_of }
+import ../helpers/readings { dials_of, slider_value, text_of }
+import ../rules/calendar { Day, Minute, earliest, latest }
+import ../rules/sun { Bearing, Latitude }
 
 with test_tabs
 
