@@ -70,6 +70,21 @@ test "a pin passes through homes that are ruled out, and giving up takes it out"
   expect dials_of(tab) == "0° | 10 September | 230° SW"
 }
 
+// README.md gives this as a limit.
+test "with a pin in, the real latitude and date may leave a ring off its mark, and still win" {
+  tab = open_tab("/?cat=53")
+  for minute in [-300, -60] { mark_at(tab, minute) }
+  tab.click("Pin 11:00")
+  tab.type("Latitude", "-14")
+  tab.type("Date", "353")
+  expect dials_of(tab) == "14°S | 20 December | 116° ESE"
+  expect text_of(tab, ".widest") == "Widest gap 5 cm"
+  expect text_of(tab, ".advice").starts_with("Slide the latitude")
+  tab.click("This is the place")
+  expect text_of(tab, ".advice") == "You found Olive with 2 clues!"
+  expect tab.name_of(css(".address .paws")) == "3 of 3 paws"
+}
+
 test "a mark that nothing holds isn't pinned, and a pin comes out when its mark is moved" {
   tab = open_tab("/")
   ask_at(tab, -180)
@@ -119,6 +134,23 @@ test "dials that were saved before there were pins are read, and kept beside a p
   pin_miso(tab)
   tab.visit("/?cat=3")
   expect dials_of(tab) == "67°N | 10 September | 230° SW"
+}
+
+test "one saved dial that can't be read resets every cat's dials with no notice, but no case" {
+  tab = open_tab("/?cat=1")
+  pin_miso(tab)
+  tab.type("Latitude", "39")
+  tab.visit("/?cat=2")
+  tab.type("Latitude", "10")
+  text = tab.stored(:local, "dials") else panic("nothing was saved")
+  tab.store(:local, "dials", text.replace(`"latitude":10`, `"latitude":71`), is_heard: false)
+  tab.close()
+
+  fresh = open_tab("/?cat=1")
+  expect dials_of(fresh) == "20°N | 21 December | 150° SSE" and pinned_in(fresh) == ""
+  expect text_of(fresh, ".toasts") == ""
+  expect album(fresh) == ["12:00 57 cm off", "15:00 83 cm off"]
+  expect text_of(fresh, ".clues") == "Clues used 2"
 }
 
 test "a pin doesn't come back with its mark, whichever tab moved it" {

@@ -1,5 +1,7 @@
 import test_tabs { BrowserTab, css, open_tab, role }
-import ../helpers/moves { answer_with, ask_at, find_miso, give_up, mark_at, miss_olive, pin_miso, set_dials }
+import ../helpers/moves {
+  answer_with, ask_at, find_miso, give_up, give_up_on, mark_at, miss_olive, pin_miso, set_dials,
+}
 import ../helpers/pixels { floor_color }
 import ../helpers/readings { album, dials_of, text_of }
 
@@ -24,6 +26,28 @@ test "the coach leads a player to the cat, and the twin date is accepted" {
   expect text_of(tab, ".truth")
     == "It's autumn: 39°N, 14 September, facing 187° S. The sun takes the same path on 28 March."
   expect text_of(tab, ".yours").starts_with("You said 40°N, 28 March, facing 187° S,")
+}
+
+test "a right answer after one snapshot is found with 1 clue, and earns three paws" {
+  tab = open_tab("/?cat=1")
+  mark_at(tab, 0)
+  answer_with(tab, 39, 256, 187)
+  expect text_of(tab, ".advice") == "You found Miso with 1 clue!"
+  expect tab.name_of(css(".address .paws")) == "3 of 3 paws"
+}
+
+// README.md gives these as limits.
+test "an answer that's far from the truth wins if its track is the same" {
+  (cat, name, minute, truth, (latitude, day, facing), said) = each(
+    (98, "Kepler", 180, "17°N", (-19, 339, 307), "19°S, 6 December, facing 307°"),
+    (871, "Zenith", 240, "16°S", (0, 253, 354), "0°, 11 September, facing 354°"),
+  )
+  tab = open_tab("/?cat={cat}")
+  mark_at(tab, minute)
+  answer_with(tab, latitude, day, facing)
+  expect text_of(tab, ".advice") == "You found {name} with 1 clue!"
+  expect text_of(tab, ".truth b").starts_with(truth)
+  expect text_of(tab, ".yours").starts_with("You said {said}")
 }
 
 test "the coach suggests a pin, then sliding the latitude, and its other advice stays" {
@@ -170,6 +194,14 @@ test "the next cat starts afresh, and Back returns to the last one" {
   expect text_of(tab, ".reading b") == "15:00 | 20°N | 21 December | 150° SSE | 0"
   tab.back()
   expect text_of(tab, ".yours") == "You had it exactly."
+}
+
+test "after the last cat, the next is the first one whose case isn't over" {
+  tab = open_tab("/")
+  tab.set_frame_rate(2)
+  for number in [1, 999] { give_up_on(tab, number) }
+  tab.click("Next cat")
+  expect text_of(tab, "header .muted") == "No. 2, Magellan" and tab.address() == "/?cat=2"
 }
 
 test "a question or a chart that's left open isn't carried over to another cat" {
