@@ -5,11 +5,11 @@ import widgets/toasts
 import ./game
 import ./rules/case { Case }
 import ./second_press
+import ./views/cat_list { CatList }
 import ./views/coach { Coach }
 import ./views/ending { Ending }
 import ./views/help { Help }
 import ./views/model { Model }
-import ./views/passport { Passport }
 import ./views/snapshots { Snapshots }
 
 // Giving up can't be undone, so nothing on the page does it without a yes from the player.
@@ -31,7 +31,7 @@ view Page() {
 
 view Masthead() {
   var shows_help = false
-  var shows_passport = false
+  var shows_cat_list = false
 
   <header>
     <h1>"Where Does the Cat Live?"</h1>
@@ -40,11 +40,11 @@ view Masthead() {
       <button class="ghost small" on.click={@shows_help = true}>
         <Icon name={icons.sun}/>"How to play"
       </button>
-      <button class="ghost small" on.click={@shows_passport = true}>
+      <button class="ghost small" on.click={@shows_cat_list = true}>
         <Icon name={icons.cat}/>"{game.solved.size} found"
       </button>
     </div>
   </header>
   if @shows_help { <Help on.close={@shows_help = false}/> }
-  if @shows_passport { <Passport on.close={@shows_passport = false}/> }
+  if @shows_cat_list { <CatList on.close={@shows_cat_list = false}/> }
 }

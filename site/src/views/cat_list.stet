@@ -1,4 +1,4 @@
-// The cats that the player has begun, on a map and as cards.
+// "Your cats": those that the player has begun, on a map and as cards.
 import widgets/dialog
 import ../art/cat { paint_cat }
 import ../art/pen { Pen, Point }
@@ -12,7 +12,7 @@ import ./picture { Picture }
 
 const pin_radius = 2.5
 
-pub view Passport(on.close) {
+pub view CatList(on.close) {
   live pins = pins_of(game.cards)
 
   <dialog.Dialog
@@ -36,7 +36,7 @@ pub view Passport(on.close) {
     } else {
       <ul class="cards">
         // Painting all 999 would take seconds, so only the cards near the window are drawn.
-        for card in game.cards row_height 64 { <Portrait card={card} on.visit={on.close()}/> }
+        for card in game.cards row_height 64 { <CatCard card={card} on.visit={on.close()}/> }
       </ul>
     }
     <footer><button on.click={on.close()}>"Close"</button></footer>
@@ -54,7 +54,7 @@ fn paint_homes(pen: Pen, pins: [MapPin]) {
   }
 }
 
-view Portrait(card: Card, on.visit) {
+view CatCard(card: Card, on.visit) {
   live coat = coat_of(card.number)
 
   <li class="entry">
