@@ -58,10 +58,10 @@ Looking at the list is free, and changes no case, dial or pinned mark.
 - **A card** has the cat's number and name, and its paws, "Given up" or "Still looking". Once the
   case is over, it has the city and its latitude too. A click closes the list and goes to that cat.
 - **The cards run from north to south,** with the lower number first on a tie.
-- **The map** pins the cities that are on the cards. A pin is solid if a cat has been found in that
+- **The map** has a dot for each city on the cards. It's solid if a cat has been found in that
   city, and otherwise hollow.
 - **A cat that's still being looked for keeps its secret.** Its card has no city or latitude, it has
-  no pin, and it comes after the cards that have a city, in order of number. Any of those would
+  no dot, and it comes after the cards that have a city, in order of number. Any of those would
   give the latitude away for free, even a place between two other cards.
 
 The cards are in one column, and only those near the window are drawn, so a full list opens at once.
@@ -163,7 +163,7 @@ The proofs also don't say that the code always finishes.
 - **The cards with a city run from north to south,** and then by number.
 - **An open case's card has no city,** and comes after those, by number. A player can still work the
   city out from other cards, since the cities repeat every 59 cats.
-- **The map's pins are just the cities on the cards,** and are solid just where a cat was found.
+- **The map's dots are just the cities on the cards,** and are solid just where a cat was found.
 
 ### Checked as it runs
 

@@ -21,7 +21,7 @@ pub fn paint_mark(pen: Pen, mark: Mark, color: Str = coral) {
 }
 
 // The pin leans to one side, and its head fits under the mark's time.
-pub fn paint_pushpin(pen: Pen, mark: Mark) {
+pub fn paint_pin(pen: Pen, mark: Mark) {
   point = on_floor(mark.spot)
   head = point + Point(7.0, -7.0)
   line(pen, [point, head], shadow, 5.0)

@@ -7,7 +7,7 @@ import ../rules/track { Nap, stretches_of }
 import ./camera { on_floor }
 import ./interior { Finish, glass, paint_floor, paint_frame, paint_walls }
 import ./labels { TimeLabel, place_hour }
-import ./marks { color_of_fit, paint_comparison, paint_pushpin, paint_times }
+import ./marks { color_of_fit, paint_comparison, paint_pin, paint_times }
 import ./pen { Pen, Point, blueprint, chalk, dot, fill_shape, gold, label, line }
 import ./sunlight { is_shining_in, paint_patch, paint_shaft }
 
@@ -44,7 +44,7 @@ pub fn paint_model_room(pen: Pen, model: ModelRoom) {
   paint_shaft(pen, sun)
   for stretch in stretches_of(model.home) { paint_stretch(pen, stretch, model.times) }
   for mark in model.marks { paint_comparison(pen, model.home, mark) }
-  if model.pinned is some(mark) { paint_pushpin(pen, mark) }
+  if model.pinned is some(mark) { paint_pin(pen, mark) }
   paint_times(pen, model.times, mark => if mark == model.pinned {
     gold
   } else {

@@ -65,20 +65,20 @@ pub fn paint_latitude(pen: Pen, home: Home, city: City, holding: List<Latitude>?
   line(pen, parallel(F64(home.latitude)), chalk, 1.5)
   dot(pen, on_map(-172.0, F64(home.latitude)), 6.0, chalk)
 
-  pin = paint_pin(pen, city, 3.5)
-  below = if pin.y < 24.0 { 13.0 } else { -12.0 }
-  caption = Point(pin.x.clamp(45.0, width - 35.0), pin.y + below)
+  point = paint_city_dot(pen, city, 3.5)
+  below = if point.y < 24.0 { 13.0 } else { -12.0 }
+  caption = Point(point.x.clamp(45.0, width - 35.0), point.y + below)
   label(pen, city.title, caption, 11, chalk, halo: blueprint)
 }
 
-pub fn paint_pin(pen: Pen, city: City, radius: F64) -> Point {
-  pin = on_map(F64(city.longitude), F64(city.latitude))
-  dot(pen, pin, radius, coral)
+pub fn paint_city_dot(pen: Pen, city: City, radius: F64) -> Point {
+  point = on_map(F64(city.longitude), F64(city.latitude))
+  dot(pen, point, radius, coral)
   stroke(pen, chalk, radius / 3.0)
-  pin
+  point
 }
 
-pub fn paint_hollow_pin(pen: Pen, city: City, radius: F64) {
+pub fn paint_hollow_city_dot(pen: Pen, city: City, radius: F64) {
   ring(pen, on_map(F64(city.longitude), F64(city.latitude)), radius, chalk, radius / 3.0)
 }
 

@@ -1,4 +1,4 @@
-// The list of the cats that the player has begun, and the pins on its map.
+// The list of the cats that the player has begun, and the dots on its map.
 import ./case { Case }
 import ./casebook { Casebook }
 import ./cities { City }
@@ -8,7 +8,7 @@ import ./deal { CatNumber, city_of }
 pub type Outcome = found(city: City, paws: Int) | given_up(city: City) | still_looking
 
 pub data Card { key number: CatNumber, outcome: Outcome }
-pub data MapPin { city: City, is_solid: Bool }
+pub data CityDot { city: City, is_solid: Bool }
 
 pub fn Card.city(self) -> City? {
   claim (result is none) == (@outcome == :still_looking)
@@ -89,16 +89,16 @@ pub fn cards_of(book: Casebook) -> List<Card> {
     .sorted_by(card => (card.degrees_south(), card.number))
 }
 
-pub fn pins_of(cards: [Card]) -> List<MapPin> {
+pub fn dots_of(cards: [Card]) -> List<CityDot> {
   claim every city: City {
-    (any pin in result { pin.city == city }) == (any card in cards { card.city() == city })
+    (any dot in result { dot.city == city }) == (any card in cards { card.city() == city })
   }
 
-  claim every pin in result {
-    pin.is_solid == any card in cards { card.outcome is :found(city, _) and city == pin.city }
+  claim every dot in result {
+    dot.is_solid == any card in cards { card.outcome is :found(city, _) and city == dot.city }
   }
 
-  City.all.filter(city => cards.any(card => card.city() == city)).map(city => MapPin {
+  City.all.filter(city => cards.any(card => card.city() == city)).map(city => CityDot {
     city,
     is_solid: cards.any(card => card.outcome is :found(it, _) and it == city),
   })

@@ -67,7 +67,7 @@ test "a case with nothing in it has no card" {
   expect book.cases.size == 1 and cards_of(book).is_empty()
 }
 
-test "a city has one pin, which is solid whichever of its cats was found" {
+test "a city has one dot, which is solid whichever of its cats was found" {
   (first, second, is_solid) = each(
     (Move.find, Move.give_up, true),
     (Move.give_up, Move.find, true),
@@ -77,5 +77,5 @@ test "a city has one pin, which is solid whichever of its cats was found" {
 
   // These are cats 1 and 60, in Lisbon, and cat 2, whose Darwin is still a secret.
   cards = cards_of(play([(0, first), (5, second), (1, :ask)]))
-  expect pins_of(cards) == [MapPin { city: :lisbon, is_solid }]
+  expect dots_of(cards) == [CityDot { city: :lisbon, is_solid }]
 }

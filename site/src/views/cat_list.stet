@@ -2,18 +2,18 @@
 import widgets/dialog
 import ../art/cat { paint_cat }
 import ../art/pen { Pen, Point }
-import ../art/world { paint_hollow_pin, paint_pin, paint_world }
+import ../art/world { paint_hollow_city_dot, paint_city_dot, paint_world }
 import ../game
-import ../rules/cards { Card, MapPin, pins_of }
+import ../rules/cards { Card, CityDot, dots_of }
 import ../rules/deal { coat_of, name_of }
 import ../rules/words { latitude_text }
 import ./paws { Paws }
 import ./picture { Picture }
 
-const pin_radius = 2.5
+const dot_radius = 2.5
 
 pub view CatList(on.close) {
-  live pins = pins_of(game.cards)
+  live dots = dots_of(game.cards)
 
   <dialog.Dialog
     class="roomy"
@@ -24,12 +24,12 @@ pub view CatList(on.close) {
     <h2 tabindex="-1" autofocus>"Your cats"</h2>
     <Picture
       style.border-radius="8px"
-      scene={@pins}
+      scene={@dots}
       width={world.width}
       height={world.height}
       sharpness={4.0}
       aria-label="A map of their homes"
-      on.paint={paint_homes(value, @pins)}
+      on.paint={paint_homes(value, @dots)}
     />
     if game.cards.is_empty() {
       <p>"None yet. Each cat that you begin will be listed here."</p>
@@ -43,13 +43,13 @@ pub view CatList(on.close) {
   </dialog.Dialog>
 }
 
-fn paint_homes(pen: Pen, pins: [MapPin]) {
+fn paint_homes(pen: Pen, dots: [CityDot]) {
   paint_world(pen)
-  for pin in pins {
-    if pin.is_solid {
-      _ = paint_pin(pen, pin.city, pin_radius)
+  for dot in dots {
+    if dot.is_solid {
+      _ = paint_city_dot(pen, dot.city, dot_radius)
     } else {
-      paint_hollow_pin(pen, pin.city, pin_radius)
+      paint_hollow_city_dot(pen, dot.city, dot_radius)
     }
   }
 }

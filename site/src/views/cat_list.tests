@@ -20,11 +20,11 @@ fn paws_of(tab: BrowserTab, number: Int) -> Text {
   tab.name_of(css(".cards a[href$='={number}'] .paws"))
 }
 
-// Each of these pins is told by the colors of its middle and of its rim.
-fn pins_at(tab: BrowserTab, cities: [City]) -> List<Text> {
+// Each of these dots is told by the colors of its middle and of its rim.
+fn dots_at(tab: BrowserTab, cities: [City]) -> List<Text> {
   cities.map(city => {
     middle = city_point(city)
-    has_rim = color_in(tab, :map_of_cats, Point(middle.x, middle.y - pin_radius)).r > 180
+    has_rim = color_in(tab, :map_of_cats, Point(middle.x, middle.y - dot_radius)).r > 180
     is_filled = hex(color_in(tab, :map_of_cats, middle)) == "#ff6f61"
     if is_filled { "solid" } else if has_rim { "hollow" } else { "none" }
   })
@@ -36,10 +36,10 @@ test "a visit and a turn of the dials don't begin a cat" {
   tab.click("0 found")
   expect text_of(tab, "dialog h2") == "Your cats" and cards_in(tab).is_empty()
   expect text_of(tab, "dialog p") == "None yet. Each cat that you begin will be listed here."
-  expect pins_at(tab, City.all).all(it => it == "none")
+  expect dots_at(tab, City.all).all(it => it == "none")
 }
 
-test "cats that are found or given up on are listed from north to south, and pinned" {
+test "cats that are found or given up on are listed from north to south, and on the map" {
   set_time_limit(240s)
   tab = open_tab("/?cat=5")
   tab.set_frame_rate(2)
@@ -53,7 +53,7 @@ test "cats that are found or given up on are listed from north to south, and pin
   tab.click("2 found")
   expect cards_in(tab) == ["No. 1, Miso Lisbon, 39°N", "No. 2, Magellan Darwin, 12°S"]
   expect paws_of(tab, 1) == "3 of 3 paws" and paws_of(tab, 2) == "3 of 3 paws"
-  expect pins_at(tab, [:lisbon, :darwin, :quito]) == ["solid", "solid", "none"]
+  expect dots_at(tab, [:lisbon, :darwin, :quito]) == ["solid", "solid", "none"]
 
   for number in [42, 3] { give_up_on(tab, number) }
   tab.click("2 found")
@@ -64,13 +64,13 @@ test "cats that are found or given up on are listed from north to south, and pin
     "No. 2, Magellan Darwin, 12°S",
   ]
   expect tab.count(css(".cards .paws")) == 2
-  expect pins_at(tab, [:rovaniemi, :quito]) == ["hollow", "hollow"]
+  expect dots_at(tab, [:rovaniemi, :quito]) == ["hollow", "hollow"]
 
   give_up_on(tab, 60)
   tab.click("2 found")
   expect numbers_in(tab) == [3, 1, 60, 42, 2]
   expect cards_in(tab)[2] == "No. 60, Tycho Lisbon, 39°N Given up"
-  expect pins_at(tab, [:lisbon]) == ["solid"]
+  expect dots_at(tab, [:lisbon]) == ["solid"]
 
   tab.visit("/?cat=7")
   for minute in [-120, -60] { mark_at(tab, minute) }
@@ -96,7 +96,7 @@ test "cats that are found or given up on are listed from north to south, and pin
 }
 
 // Cat 3 lives north of cat 42, and cat 2 south of it. Cat 101 shares its city.
-test "a cat that's still being looked for shows no city, latitude or pin, and comes last" {
+test "a cat that's still being looked for shows no city, latitude or dot, and comes last" {
   set_time_limit(120s)
   tab = open_tab("/")
   tab.set_frame_rate(2)
@@ -111,7 +111,7 @@ test "a cat that's still being looked for shows no city, latitude or pin, and co
     "No. 42, Pepper Quito, 0° Given up", "No. 2, Magellan Still looking",
     "No. 3, Biscuit Still looking", "No. 101, Saffron Still looking",
   ]
-  expect pins_at(tab, [:rovaniemi, :quito, :darwin]) == ["none", "hollow", "none"]
+  expect dots_at(tab, [:rovaniemi, :quito, :darwin]) == ["none", "hollow", "none"]
 
   tab.click(css(".cards a", showing: "Biscuit"))
   expect tab.count(role(:dialog)) == 0 and text_of(tab, "header .muted") == "No. 3, Biscuit"
@@ -146,7 +146,7 @@ test "an open list follows the moves that are made in another tab" {
   expect cards_in(reader) == ["No. 2, Magellan Still looking"]
   give_up_on(player, 2)
   expect cards_in(reader) == ["No. 2, Magellan Darwin, 12°S Given up"]
-  expect pins_at(reader, [:darwin]) == ["hollow"]
+  expect dots_at(reader, [:darwin]) == ["hollow"]
 }
 
 // Every tenth cat is still being looked for, and the rest have been given up on.

@@ -104,7 +104,7 @@ test "in both rooms, there's a space between Miso's 12:00 and 13:00" {
   }
 }
 
-fn has_pushpin(tab: BrowserTab, x: Int, y: Int) -> Bool {
+fn has_pin(tab: BrowserTab, x: Int, y: Int) -> Bool {
   hex(color_in(tab, :model_room, floor_point(x, y) + Point(9.0, -6.0))) == "#ffcf6b"
 }
 
@@ -112,10 +112,10 @@ test "the model room names the pinned mark, and has a pin in that mark alone" {
   tab = open_tab("/")
   pin_miso(tab)
   expect text_of(tab, ".pin-tag") == "12:00 is pinned"
-  expect has_pushpin(tab, 9, 74) and not has_pushpin(tab, -113, 86)
+  expect has_pin(tab, 9, 74) and not has_pin(tab, -113, 86)
   tab.click("Pin 15:00")
   expect text_of(tab, ".pin-tag") == "15:00 is pinned"
-  expect has_pushpin(tab, -113, 86) and not has_pushpin(tab, 9, 74)
+  expect has_pin(tab, -113, 86) and not has_pin(tab, 9, 74)
   tab.click("Unpin 15:00")
-  expect text_of(tab, ".pin-tag") == "" and not has_pushpin(tab, -113, 86)
+  expect text_of(tab, ".pin-tag") == "" and not has_pin(tab, -113, 86)
 }
