@@ -5,7 +5,7 @@ import ./rules/calendar { Day }
 import ./rules/casebook { Casebook }
 import ./rules/deal { CatNumber }
 import ./rules/fit { Mark }
-import ./rules/pin { holding_days }
+import ./rules/holding { holding_days }
 import ./rules/setting { Setting }
 import ./rules/sliding { Pin, Step }
 import ./rules/sun { Bearing, Home, Latitude }

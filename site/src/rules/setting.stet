@@ -4,7 +4,7 @@ import json { Json }
 import ./calendar { Day }
 import ./case { Case, Snapshot }
 import ./fit { Mark, gap, marks_of }
-import ./pin { is_aimed }
+import ./holding { is_aimed }
 import ./sun { Bearing, Home, Latitude }
 
 // This has a Home's fields and not a Home, since that's how dials were saved before there were

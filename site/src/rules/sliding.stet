@@ -1,7 +1,7 @@
 // Where the dials go while a mark is pinned. Each move gives none if there's nowhere to go.
 import ./calendar { Day, days_in_year }
 import ./fit { Mark }
-import ./pin { aimed, has_a_date, holding_days, holding_latitudes, holds, is_aimed }
+import ./holding { aimed, has_a_date, holding_days, holding_latitudes, holds, is_aimed }
 import ./sun { Home, Latitude }
 
 // Finding the latitudes takes too long to do at each point of a drag, so they're kept.

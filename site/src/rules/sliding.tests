@@ -1,7 +1,7 @@
 import ./calendar { Day }
 import ./deal { CatNumber, deal }
 import ./fit { Mark }
-import ./pin { aimed, holds }
+import ./holding { aimed, holds }
 import ./room { Spot }
 import ./sun { Home, Latitude }
 import ./track { track_of }

@@ -2,7 +2,7 @@
 import widgets/dialog
 import ../art/cat { paint_cat }
 import ../art/pen { Pen, Point }
-import ../art/world { paint_hollow_city_dot, paint_city_dot, paint_world }
+import ../art/world { paint_city_dot, paint_hollow_city_dot, paint_world }
 import ../game
 import ../rules/cards { Card, CityDot, dots_of }
 import ../rules/deal { coat_of, name_of }

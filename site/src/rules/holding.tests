@@ -22,7 +22,7 @@ test "nothing holds a mark that's beside the window at 09:00" {
 }
 
 // This is every mark that can be on a cat, so it leaves nothing for a proof to add.
-test "at every nap of every cat, the real latitude and date hold the pin, 0 cm off" {
+test "at every nap of every cat, the real latitude and date hold the mark, 0 cm off" {
   set_time_limit(120s)
   for number in 1..=cat_count {
     home = deal(number).home
@@ -33,21 +33,21 @@ test "at every nap of every cat, the real latitude and date hold the pin, 0 cm o
 }
 
 // This tries all 360 degrees, and breaks a tie by where plain_sun.tests has the light fall.
-fn expect_best_aim(pin: Mark, latitude: Latitude, day: Day) {
+fn expect_best_aim(mark: Mark, latitude: Latitude, day: Day) {
   homes = List.filled_by(360, facing => Home { latitude, day, facing })
-  least = homes.filter_map(home => gap(home, pin)).filter(off => off <= 3).min()
-  found = aimed(pin, latitude, day)
+  least = homes.filter_map(home => gap(home, mark)).filter(off => off <= 3).min()
+  found = aimed(mark, latitude, day)
   expect found?.gap == least
   best = found else return
-  expect gap(best.home, pin) == least
-  for home in homes.filter(it => gap(it, pin) == least) {
-    expect unrounded_gap(best.home, pin) <= unrounded_gap(home, pin) + 1e-6
+  expect gap(best.home, mark) == least
+  for home in homes.filter(it => gap(it, mark) == least) {
+    expect unrounded_gap(best.home, mark) <= unrounded_gap(home, mark) + 1e-6
   }
 }
 
-fn unrounded_gap(home: Home, pin: Mark) -> F64 {
-  (x, y) = landing_of(home, pin.minute, 0.0, 100.0) else panic("the sun is down")
-  (x - F64(pin.spot.x)).hypot(y - F64(pin.spot.y))
+fn unrounded_gap(home: Home, mark: Mark) -> F64 {
+  (x, y) = landing_of(home, mark.minute, 0.0, 100.0) else panic("the sun is down")
+  (x - F64(mark.spot.x)).hypot(y - F64(mark.spot.y))
 }
 
 type Nudge = Int where -5 <= it <= 5
@@ -61,8 +61,8 @@ test "a mark that's near a beam is held just if some degree of the 360 would do,
 ) {
   beam = beam_at(home, minute) else return
   if beam.distance_from_window() > 400.0 { return }
-  pin = Mark { minute, spot: Spot { x: beam.x + across, y: beam.y + along } }
-  expect_best_aim(pin, home.latitude, home.day)
+  mark = Mark { minute, spot: Spot { x: beam.x + across, y: beam.y + along } }
+  expect_best_aim(mark, home.latitude, home.day)
 }
 
 test "so are marks at the foot of the window, along its wall and in a far corner, all year" {
@@ -76,7 +76,7 @@ test "so are marks at the foot of the window, along its wall and in a far corner
     (180, -113, 86, 50),
     (-400, -200, 320, 70),
   )
-  pin = Mark { minute, spot: Spot { x, y } }
-  expect not holding_days(pin, latitude).is_empty()
-  for day in 0..365 { expect_best_aim(pin, latitude, day) }
+  mark = Mark { minute, spot: Spot { x, y } }
+  expect not holding_days(mark, latitude).is_empty()
+  for day in 0..365 { expect_best_aim(mark, latitude, day) }
 }
