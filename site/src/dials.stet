@@ -6,8 +6,8 @@ import ./rules/casebook { Casebook }
 import ./rules/deal { CatNumber }
 import ./rules/fit { Mark }
 import ./rules/holding { holding_days }
+import ./rules/pin as sliding { Pin, Step }
 import ./rules/setting { Setting }
-import ./rules/sliding { Pin, Step }
 import ./rules/sun { Bearing, Home, Latitude }
 
 const untouched = Setting { latitude: 20, day: 354, facing: 150 }

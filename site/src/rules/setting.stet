@@ -37,7 +37,7 @@ pub fn Setting.pin_in(self, case: Case) -> Mark? {
   if case.is_open() and is_marked and is_aimed(@home(), mark) { mark } else { none }
 }
 
-// The check above never drops a sound pin, such as any that a move in sliding.stet leaves.
+// The check above never drops a sound pin, such as any that a move in pin.stet leaves.
 pub proof fn sound_pins_show(case: Case, mark: Mark, model: Home) {
   require case.is_open(), marks_of(case.snapshots).has(mark), is_aimed(model, mark)
   claim Setting(model, mark).pin_in(case) == mark

@@ -1,5 +1,5 @@
 import icons { Icon }
-import ../rules/sliding { Step }
+import ../rules/pin { Step }
 import ./range { Range }
 
 // A slider with a button at each end for single steps. On one that `wraps`, as a year or a compass

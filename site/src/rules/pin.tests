@@ -33,7 +33,8 @@ test "a run, and a step, go on across the new year" {
   expect pin.step_day(Home { ..february, day: 29 }, :back)?.day == 313
 }
 
-// What follows is a slow model, from the ticket's words. It walks the dials a notch at a time.
+// What follows is a slow model of the rules under "Pinning" in README.md. It walks the dials a
+// notch at a time.
 fn has_date(mark: Mark, latitude: Int) -> Bool {
   latitude.abs() <= 70 and List.filled_by(365, day => holds(mark, latitude, day)).has(true)
 }

@@ -1,4 +1,5 @@
-// Where the dials go while a mark is pinned. Each move gives none if there's nowhere to go.
+// The pin in a mark, and where the dials go while it's in. Each move gives none if there's nowhere
+// to go.
 import ./calendar { Day, days_in_year }
 import ./fit { Mark }
 import ./holding { aimed, has_a_date, holding_days, holding_latitudes, holds, is_aimed }
