@@ -15,24 +15,26 @@ const untouched = Setting { latitude: 20, day: 354, facing: 150 }
 live saved = storage.slot("dials", Map<CatNumber, Setting>())
 live setting = @saved.value.get(game.number) else untouched
 pub live home = @setting.home()
-pub live pinned = @setting.pin_in(game.case)
-live pin = @pinned.map(mark => Pin(mark))
+
+// The mark that the pin is in, and the pin, which moves the dials. Both are none while it's out.
+pub live pinned_mark = @setting.pinned_mark_in(game.case)
+live pin = @pinned_mark.map(mark => Pin(mark))
 
 // The settings that hold the pin. They're none while there's no pin.
 pub live latitudes = @pin?.latitudes
-pub live days = @pinned.map(mark => holding_days(mark, @home.latitude))
+pub live days = @pinned_mark.map(mark => holding_days(mark, @home.latitude))
 
 // A pin stops showing as soon as its mark goes. This keeps it from returning if the mark does.
 task forget_lost_pin {
   restart on game.case
 
-  lost = @setting.pin else return
-  if @pinned is not none { return }
+  lost = @setting.saved_mark else return
+  if @pinned_mark is not none { return }
   number = game.number
 
   // Another tab may have turned the dials or pinned another mark since this one last heard.
   @saved.change(settings => {
-    if edit settings.get(number) is some(it) and it.pin == lost { it.pin = none }
+    if edit settings.get(number) is some(it) and it.saved_mark == lost { it.saved_mark = none }
   })
 }
 
@@ -45,16 +47,18 @@ fn save(model: Home, mark: Mark?) {
 pub fn set(model: Home) { save(model, none) }
 
 // This leaves the pin in, and the dials too if they have nowhere to go.
-fn slide(model: Home?) { save(model else return, @pinned) }
+fn slide(model: Home?) { save(model else return, @pinned_mark) }
 
 pub fn set_latitude(latitude: Latitude) {
-  held = @pin else return set(Home { ..@home, latitude })
-  slide(held.turn_latitude(@home, latitude))
+  if @pin is some(pin) {
+    slide(pin.turn_latitude(@home, latitude))
+  } else {
+    set(Home { ..@home, latitude })
+  }
 }
 
 pub fn set_day(day: Day) {
-  held = @pin else return set(Home { ..@home, day })
-  slide(held.turn_day(@home, day))
+  if @pin is some(pin) { slide(pin.turn_day(@home, day)) } else { set(Home { ..@home, day }) }
 }
 
 pub fn step_latitude(step: Step) { slide((@pin else return).step_latitude(@home, step)) }

@@ -136,6 +136,17 @@ test "dials that were saved before there were pins are read, and kept beside a p
   expect dials_of(tab) == "67°N | 10 September | 230° SW"
 }
 
+test "a pin is saved and read just as earlier versions had it" {
+  save = `[[1,{"latitude":20,"day":33,"facing":187,"pin":{"minute":0,"spot":{"x":9,"y":74}}}]]`
+  tab = open_tab("/")
+  pin_miso(tab)
+  expect tab.stored(:local, "dials") == save
+  tab.click("Turn right")
+  tab.store(:local, "dials", save, is_heard: false)
+  tab.reload()
+  expect dials_of(tab) == "20°N | 3 February | 187° S" and pinned_in(tab) == "12:00"
+}
+
 test "one saved dial that can't be read resets every cat's dials with no notice, but no case" {
   tab = open_tab("/?cat=1")
   pin_miso(tab)

@@ -26,7 +26,7 @@ pub data ModelRoom {
   minute: Minute,
   marks: List<Mark>,
   times: List<TimeLabel>,
-  pinned: Mark?,
+  pinned_mark: Mark?,
 }
 
 pub fn paint_model_room(pen: Pen, model: ModelRoom) {
@@ -44,8 +44,8 @@ pub fn paint_model_room(pen: Pen, model: ModelRoom) {
   paint_shaft(pen, sun)
   for stretch in stretches_of(model.home) { paint_stretch(pen, stretch, model.times) }
   for mark in model.marks { paint_comparison(pen, model.home, mark) }
-  if model.pinned is some(mark) { paint_pin(pen, mark) }
-  paint_times(pen, model.times, mark => if mark == model.pinned {
+  if model.pinned_mark is some(mark) { paint_pin(pen, mark) }
+  paint_times(pen, model.times, mark => if mark == model.pinned_mark {
     gold
   } else {
     color_of_fit(model.home, mark)

@@ -77,7 +77,7 @@ fn wording(advice: Advice) -> Text {
       "Your {clock_text(minute)} mark isn't on {game.name}. Click on the cat to move it."
     :ask_second =>
       "Many homes fit one mark. A second snapshot, hours from the first, will narrow them down."
-    :turn_dials if dials.pinned is none =>
+    :turn_dials if dials.pinned_mark is none =>
       "Pin a mark in the album, for free. The model's sunbeam will then stay on it as you search."
     :turn_dials => how_to_slide
     :ruled_out_at(minute) => "Your model has a nap at {clock_text(minute)}, but your snapshot shows that {game.name} was out."

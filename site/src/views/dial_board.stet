@@ -27,7 +27,7 @@ view LatitudeDial() {
   <div class="dial latitude">
     <div class="readings">
       <p class="reading"><small>"Latitude"</small>" "<b>{@reading}</b></p>
-      if dials.pinned is not none { <WidestGap/> }
+      if dials.pinned_mark is not none { <WidestGap/> }
     </div>
     <Face
       width={world.width}
@@ -42,7 +42,7 @@ view LatitudeDial() {
       high={max_latitude}
       less="A degree south"
       more="A degree north"
-      has_gaps={dials.pinned is not none}
+      has_gaps={dials.pinned_mark is not none}
       on.set={dials.set_latitude(value)}
       on.step={dials.step_latitude(value)}
     />
@@ -79,7 +79,7 @@ view DateDial() {
       less="A day earlier"
       more="A day later"
       wraps={true}
-      has_gaps={dials.pinned is not none}
+      has_gaps={dials.pinned_mark is not none}
       on.set={dials.set_day(value)}
       on.step={dials.step_day(value)}
     />
@@ -133,7 +133,7 @@ view Face(width: F64 = wheels.size, on.paint: Pen, on.turn: Point) {
     on.pointercancel={@grip = none}
   >
     <Picture
-      scene={(dials.home, dials.pinned, game.minute, game.case.is_open())}
+      scene={(dials.home, dials.pinned_mark, game.minute, game.case.is_open())}
       width={width}
       height={wheels.size}
       sharpness={3.0}

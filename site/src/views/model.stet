@@ -17,7 +17,7 @@ pub view Model() {
     minute: game.minute,
     marks: game.marks,
     times: @times,
-    pinned: dials.pinned,
+    pinned_mark: dials.pinned_mark,
   }
 
   <section class="pane" aria-label="Model">
@@ -28,7 +28,7 @@ pub view Model() {
         on.paint={paint_model_room(value, @scene)}
       />
       <p class="tag"><b>"Model at {clock_text(@scene.minute)}"</b>" {describe(@scene)}"</p>
-      if @scene.pinned is some(mark) {
+      if @scene.pinned_mark is some(mark) {
         <p class="pin-tag"><Icon name={icons.pin}/>"{clock_text(mark.minute)} is pinned"</p>
       }
     </div>

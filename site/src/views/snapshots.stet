@@ -93,7 +93,7 @@ view Clock() {
 }
 
 view Thumbnail(snapshot: Snapshot) {
-  <li class.pinned={dials.pinned?.minute == snapshot.minute}>
+  <li class.pinned={dials.pinned_mark?.minute == snapshot.minute}>
     <button
       class="plain thumbnail"
       aria-pressed={game.snapshot?.minute == snapshot.minute}
@@ -116,7 +116,7 @@ view Thumbnail(snapshot: Snapshot) {
 }
 
 view PinButton(mark: Mark) {
-  live is_pinned = dials.pinned == mark
+  live is_pinned = dials.pinned_mark == mark
   live verb = if @is_pinned { "Unpin" } else { "Pin" }
 
   fn toggle() {
