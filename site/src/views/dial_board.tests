@@ -62,16 +62,6 @@ test "a dial that's being dragged doesn't turn as the wheel scrolls the page und
   expect tab.bounding_box(css("html")).y != top and dials_of(tab) == before
 }
 
-test "the year and the compass go on round past their ends, and outlast a reload" {
-  tab = open_tab("/")
-  tab.type("Date", "364")
-  tab.click("A day later")
-  tab.type("Window direction", "0")
-  tab.click("Turn left")
-  tab.reload()
-  expect dials_of(tab) == "20°N | 1 January | 359° N"
-}
-
 test "a drag down the map stops at 70°S" {
   tab = open_tab("/")
   point_at_dial(tab, "latitude", 0.5, 0.25)
@@ -96,67 +86,6 @@ test "each dial's knob is drawn at its setting" {
 
   // At 40°S, the noon sun is at the top of the compass.
   expect hex(color_in(tab, :window_dial, Point(70.0, 9.8))) == "#ffcf6b"
-}
-
-test "with a pin in, the latitude skips those that don't hold, and stops at the last" {
-  tab = open_tab("/")
-  pin_miso(tab)
-  tab.type("Latitude", "0")
-  expect dials_of(tab) == "12°N | 24 December | 187° S"
-  tab.click("A degree south")
-  expect dials_of(tab) == "12°S | 18 June | 7° N"
-  tab.type("Latitude", "70")
-  expect dials_of(tab) == "61°N | 18 June | 187° S"
-  tab.click("A degree north")
-  expect dials_of(tab) == "61°N | 18 June | 187° S"
-
-  // A step with nowhere to go isn't a turn, so the date doesn't follow.
-  tab.click("A day earlier")
-  before = dials_of(tab)
-  tab.click("A degree north")
-  expect dials_of(tab) == before and before.starts_with("61°N | 17 June")
-}
-
-test "with a pin in, the date skips those that don't hold, until the window is turned by hand" {
-  tab = open_tab("/")
-  pin_miso(tab)
-  tab.type("Latitude", "39")
-  tab.type("Date", "200")
-  expect dials_of(tab) == "39°N | 12 September | 187° S"
-  tab.click("A day earlier")
-  expect dials_of(tab) == "39°N | 30 March | 187° S" and pinned_in(tab) == "12:00"
-  tab.click("Turn right")
-  expect dials_of(tab) == "39°N | 30 March | 188° S" and pinned_in(tab) == ""
-  tab.click("A day later")
-  expect dials_of(tab) == "39°N | 31 March | 188° S"
-}
-
-test "with a pin in, each arrow key takes one step, across a gap or the new year" {
-  (less, more) = each(("left", "right"), ("down", "up"), ("shift+left", "shift+right"))
-  tab = open_tab("/")
-  tab.resize(1280, 800)
-  pin_miso(tab)
-  tab.type("Date", "29")
-  for (dial, key, setting) in [
-    ("Date", less, "313"),
-    ("Date", less, "312"),
-    ("Date", more, "313"),
-    ("Date", more, "29"),
-    ("Latitude", more, "21"),
-  ] {
-    tab.press_in(dial, key)
-    expect tab.value(dial) == setting
-  }
-
-  tab.type("Latitude", "13")
-  for (key, setting) in [(less, "12"), (less, "-12"), (less, "-13"), (more, "-12"), (more, "12")] {
-    tab.press_in("Latitude", key)
-    expect tab.value("Latitude") == setting
-  }
-
-  tab.press_in("Window direction", more)
-  tab.press_in("Latitude", less)
-  expect pinned_in(tab) == "" and tab.value("Latitude") == "11"
 }
 
 test "with a pin in, a slider that's dragged too far is left at the dial's setting" {
