@@ -1,14 +1,15 @@
 // The state of the model's three dials and its pin, which is kept for each cat.
 import storage
 import ./game
-import ./rules/calendar { Day }
+import ./rules/calendar { Day, days_in_year }
 import ./rules/casebook { Casebook }
 import ./rules/deal { CatNumber }
 import ./rules/fit { Mark }
 import ./rules/holding { holding_days }
-import ./rules/pin as sliding { Pin, Step }
+import ./rules/pin { Pin }
 import ./rules/setting { Setting }
-import ./rules/sun { Bearing, Home, Latitude }
+import ./rules/step { Step }
+import ./rules/sun { Bearing, Home, Latitude, max_latitude }
 
 const untouched = Setting { latitude: 20, day: 354, facing: 150 }
 
@@ -23,6 +24,9 @@ live pin = @pinned_mark.map(mark => Pin(mark))
 // The settings that hold the pin. They're none while there's no pin.
 pub live latitudes = @pin?.latitudes
 pub live days = @pinned_mark.map(mark => holding_days(mark, @home.latitude))
+
+// With a pin in, the next date that holds may be across the new year, so the arrow keys go round.
+pub live date_keys_wrap = @pinned_mark is not none
 
 // A pin stops showing as soon as its mark goes. This keeps it from returning if the mark does.
 task forget_lost_pin {
@@ -61,10 +65,25 @@ pub fn set_day(day: Day) {
   if @pin is some(pin) { slide(pin.turn_day(@home, day)) } else { set(Home { ..@home, day }) }
 }
 
-pub fn step_latitude(step: Step) { slide((@pin else return).step_latitude(@home, step)) }
-pub fn step_day(step: Step) { slide((@pin else return).step_day(@home, step)) }
-
 pub fn set_facing(facing: Bearing) { set(Home { ..@home, facing }) }
+
+pub fn step_latitude(step: Step) {
+  if @pin is some(pin) {
+    slide(pin.step_latitude(@home, step))
+  } else {
+    set_latitude((@home.latitude + step.sign).clamp(-max_latitude, max_latitude))
+  }
+}
+
+pub fn step_day(step: Step) {
+  if @pin is some(pin) {
+    slide(pin.step_day(@home, step))
+  } else {
+    set_day((@home.day + step.sign).floor_mod(days_in_year))
+  }
+}
+
+pub fn step_facing(step: Step) { set_facing((@home.facing + step.sign).floor_mod(360)) }
 
 // Returns false, and changes nothing, if nothing holds the mark.
 pub fn pin_mark(mark: Mark) -> Bool {

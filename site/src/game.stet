@@ -2,12 +2,13 @@
 import router
 import storage
 import widgets/toasts
-import ./rules/calendar { Minute }
+import ./rules/calendar { Minute, earliest, latest }
 import ./rules/cards { cards_of }
 import ./rules/casebook { Casebook }
 import ./rules/deal { CatNumber, deal }
 import ./rules/fit { marks_of, settled }
 import ./rules/room { Spot, nap_at }
+import ./rules/step { Step }
 import ./rules/sun { Home }
 
 live saved = storage.slot("cases", Casebook())
@@ -66,6 +67,7 @@ task forget_picks {
 fn linked_cat() -> CatNumber? { CatNumber.of(try (try router.query("cat")).to_int()) }
 
 pub fn set_clock(time: Minute) { @picked_minute = time }
+pub fn step_clock(step: Step) { set_clock((@minute + step.sign).clamp(earliest, latest)) }
 
 pub fn show_snapshot(time: Minute) {
   @picked_snapshot = time

@@ -3,6 +3,7 @@
 import ./calendar { Day, days_in_year }
 import ./fit { Mark }
 import ./holding { aimed, has_a_date, holding_days, holding_latitudes, holds, is_aimed }
+import ./step { Step }
 import ./sun { Home, Latitude }
 
 // Finding the latitudes takes too long to do at each point of a drag, so they're kept.
@@ -13,12 +14,6 @@ pub fn Pin.new(mark: Mark) -> Pin {
   claim result.mark == mark
 
   Pin { mark, latitudes: holding_latitudes(mark) }
-}
-
-// Forward is to the north, or to a later date.
-pub table Step | sign: Int {
-  back         | -1
-  forward      | 1
 }
 
 pub fn Pin.turn_latitude(self, home: Home, wanted: Latitude) -> Home? {

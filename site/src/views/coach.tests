@@ -1,5 +1,7 @@
 import test_tabs { BrowserTab, css, open_tab, role }
-import ../helpers/moves { answer_with, ask_at, find_miso, give_up, give_up_on, mark_at, miss_olive, pin_miso, set_dials }
+import ../helpers/moves {
+  answer_with, ask_at, find_miso, give_up, give_up_on, mark_at, miss_olive, pin_miso, set_dials,
+}
 import ../helpers/pixels { floor_color }
 import ../helpers/readings { album, dials_of, text_of }
 

@@ -42,7 +42,6 @@ view LatitudeDial() {
       high={max_latitude}
       less="A degree south"
       more="A degree north"
-      has_gaps={dials.pinned_mark is not none}
       on.set={dials.set_latitude(value)}
       on.step={dials.step_latitude(value)}
     />
@@ -78,8 +77,7 @@ view DateDial() {
       high={days_in_year - 1}
       less="A day earlier"
       more="A day later"
-      wraps={true}
-      has_gaps={dials.pinned_mark is not none}
+      keys_wrap={dials.date_keys_wrap}
       on.set={dials.set_day(value)}
       on.step={dials.step_day(value)}
     />
@@ -103,8 +101,8 @@ view WindowDial() {
       high={359}
       less="Turn left"
       more="Turn right"
-      wraps={true}
       on.set={dials.set_facing(value)}
+      on.step={dials.step_facing(value)}
     />
   </div>
 }

@@ -76,6 +76,10 @@ test "a slider follows a finger along it, and a touch that's interrupted leaves 
   tab.press_in("Time of day", "right")
   expect text_of(tab, ".clock b") == "12:01"
 
+  // An arrow key is a Slider's step, but this one goes through the range input, as the touch did.
+  tab.press_in("Time of day", "home")
+  expect text_of(tab, ".clock b") == "04:00"
+
   tab.finger_down("Time of day", from.x, from.y)
   tab.finger_move("Time of day", from.x * 4.0, from.y)
   expect text_of(tab, ".clock b") == "20:00"

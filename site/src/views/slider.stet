@@ -1,10 +1,10 @@
 import icons { Icon }
-import ../rules/pin { Step }
+import ../rules/step { Step }
 import ./range { Range }
 
-// A slider with a button at each end for single steps. On one that `wraps`, as a year or a compass
-// does, the buttons go on round past the ends. One that `has_gaps` can't rest at every setting, so
-// it leaves the buttons' steps and the arrow keys' to `on.step`.
+// A slider with a button at each end. A button or an arrow key asks for a step, and the slider's
+// owner decides where that leads. A key asks for none past an end of the slider, unless
+// `keys_wrap`.
 pub view Slider(
   label: Str,
   reading: Str,
@@ -13,30 +13,24 @@ pub view Slider(
   high: Int,
   less: Str,
   more: Str,
-  wraps: Bool = false,
-  has_gaps: Bool = false,
+  keys_wrap: Bool = false,
   on.set: Int,
   on.step: Step,
 ) {
-  fn step(way: Step) {
-    if has_gaps { return on.step(way) }
-    next = setting + way.sign
-    on.set(if wraps { low + (next - low).floor_mod(high - low + 1) } else { next.clamp(low, high) })
-  }
-
   fn press(event: KeyEvent) {
-    if not has_gaps or event.alt or event.ctrl or event.meta { return }
-    match event.key {
-      "ArrowLeft" | "ArrowDown" => step(:back)
-      "ArrowRight" | "ArrowUp" => step(:forward)
+    if event.alt or event.ctrl or event.meta { return }
+    step: Step = match event.key {
+      "ArrowLeft" | "ArrowDown" => :back
+      "ArrowRight" | "ArrowUp" => :forward
       else => return
     }
 
     event.prevent_default()
+    if keys_wrap or low <= setting + step.sign <= high { on.step(step) }
   }
 
   <div class="slider">
-    <button class="ghost icon small" aria-label={less} on.click={step(:back)}>
+    <button class="ghost icon small" aria-label={less} on.click={on.step(:back)}>
       <Icon name={icons.minus}/>
     </button>
     <Range
@@ -49,7 +43,7 @@ pub view Slider(
       on.set={on.set(value)}
       on.keydown={press(event)}
     />
-    <button class="ghost icon small" aria-label={more} on.click={step(:forward)}>
+    <button class="ghost icon small" aria-label={more} on.click={on.step(:forward)}>
       <Icon name={icons.plus}/>
     </button>
   </div>

@@ -81,6 +81,7 @@ view Clock() {
       less="A minute earlier"
       more="A minute later"
       on.set={game.set_clock(value)}
+      on.step={game.step_clock(value)}
     />
     <button
       class="primary"
