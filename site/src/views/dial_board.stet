@@ -9,7 +9,7 @@ import ../rules/cities { nearest_city }
 import ../rules/fit { is_snug, widest_gap }
 import ../rules/sun { max_latitude }
 import ../rules/words { bearing_text, latitude_text, season_of }
-import ./picture { Picture, pointer_in }
+import ./picture { Picture }
 import ./slider { Slider }
 
 pub view DialBoard() {
@@ -114,19 +114,21 @@ data Grip { pointer: Int, corner: Point }
 view Face(width: F64 = wheels.size, on.paint: Pen, on.turn: Point) {
   var grip: Grip? = none
 
+  fn follow(event: PointerEvent) {
+    if @grip is some(grip) and grip.pointer == event.id {
+      on.turn((Point(event.client_x, event.client_y) - grip.corner) * (width / event.width))
+    }
+  }
+
   <div
     class="face"
     on.pointerdown={
       if event.button != 0 { return }
       corner = Point(event.client_x - event.x, event.client_y - event.y)
       @grip = Grip { pointer: event.id, corner }
-      on.turn(pointer_in(event, width))
+      follow(event)
     }
-    on.pointermove={
-      if @grip is some(grip) and grip.pointer == event.id {
-        on.turn((Point(event.client_x, event.client_y) - grip.corner) * (width / event.width))
-      }
-    }
+    on.pointermove={follow(event)}
     on.pointerup={@grip = none}
     on.pointercancel={@grip = none}
   >
