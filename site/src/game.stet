@@ -5,6 +5,7 @@ import widgets/toasts
 import ./rules/calendar { Minute, earliest, latest }
 import ./rules/cards { cards_of }
 import ./rules/casebook { Casebook }
+import ./rules/chart { candidates, chart_of }
 import ./rules/deal { CatNumber, deal }
 import ./rules/fit { marks_of, settled }
 import ./rules/room { Spot, nap_at }
@@ -24,6 +25,10 @@ pub live next_cat = @saved.value.cat_after(@number)
 pub live solved = @saved.value.cases.filter(it => it.status is :solved(_))
 pub live cards = cards_of(@saved.value)
 pub live marks = marks_of(@case.snapshots)
+
+// The search is kept apart, so that it's only made again when a mark changes.
+live fitting = candidates(@marks)
+pub live chart = chart_of(@fitting, @puzzle.home, @case)
 
 // These are none until the player has picked a snapshot or moved the clock.
 var picked_snapshot: Minute? = none

@@ -2,7 +2,8 @@
 import browser
 import time
 import ../rules/calendar { days_in_year, twin_day }
-import ../rules/fit { Candidate, widest_charted_gap }
+import ../rules/chart { widest_charted_gap }
+import ../rules/fit { Candidate }
 import ../rules/sun { Home, max_latitude }
 import ../rules/words { latitude_text }
 import ./pen { Pen, Point, blueprint, chalk, faint_chalk, label, line, ring }

@@ -1,9 +1,9 @@
 // How well a model fits the player's marks. Nothing here can see the real home.
 import json { Json }
-import ./calendar { Day, Minute, days_in_year, june_solstice }
+import ./calendar { Minute }
 import ./case { Snapshot }
 import ./room { Spot, beam_at }
-import ./sun { Home, Latitude, max_latitude }
+import ./sun { Home }
 
 // A model whose cat is within this many centimeters of a mark is said to be on it.
 pub const snug = 3
@@ -48,70 +48,11 @@ pub fn widest_gap(model: Home, marks: [Mark]) -> Int? {
 }
 
 pub fn is_snug(model: Home, marks: [Mark]) -> Bool {
+  // This gives the 3 cm afresh, so that a slip in `snug` can't pass unnoticed.
   claim result == is_within(model, marks, 3)
 
   widest_gap(model, marks) is some(widest) and widest <= snug
 }
 
-// Turning the window swings every beam about the window's foot. So the best turn is the mean angle
-// between the beams and their marks, with the long ones counting for more.
-fn turned_to_fit(latitude: Latitude, day: Day, marks: [Mark]) -> Home? {
-  var sine = 0, cosine = 0
-  for mark in marks {
-    beam = try beam_at(Home { latitude, day, facing: 0 }, mark.minute)
-    sine += mark.spot.x * beam.y - mark.spot.y * beam.x
-    cosine += mark.spot.x * beam.x + mark.spot.y * beam.y
-  }
-
-  turn = try F64(sine).atan2(F64(cosine)).to_degrees().round().to_int()
-  Home { latitude, day, facing: turn.floor_mod(360) }
-}
-
+// A home to try, and how many centimeters it is from the marks at worst.
 pub data Candidate { home: Home, gap: Int }
-
-pub const widest_charted_gap = 12
-
-spec fn belongs_on_chart(candidate: Candidate, marks: [Mark]) -> Bool {
-  widest_gap(candidate.home, marks) == candidate.gap and candidate.gap <= 12
-}
-
-// Whether this latitude and day are among those found, if they come within 12 cm once turned.
-spec fn is_charted(found: [Candidate], latitude: Latitude, day: Day, marks: [Mark]) -> Bool {
-  home = turned_to_fit(latitude, day, marks) else return true
-  widest = widest_gap(home, marks) else return true
-  widest > 12 or found.has(Candidate { home, gap: widest })
-}
-
-// The homes that come near to explaining the marks, best first. Only the half year after the June
-// solstice is searched, since each day in it stands for its twin too.
-pub fn candidates(marks: [Mark]) -> List<Candidate> {
-  claim every it in result { belongs_on_chart(it, marks) }
-  claim every index in 1..result.size { result[index - 1].gap <= result[index].gap }
-
-  // None is left out, at any latitude or on any day from 21 June to 20 December.
-  claim every latitude in -70..=70 {
-    every day in 171..=353 { is_charted(result, latitude, day, marks) }
-  }
-
-  var found = List<Candidate>()
-  for latitude in -max_latitude..=max_latitude {
-    invariant every it in found { belongs_on_chart(it, marks) }
-    invariant every done in -max_latitude..latitude {
-      every day in 171..=353 { is_charted(found, done, day, marks) }
-    }
-
-    for day in june_solstice..=june_solstice + days_in_year / 2 {
-      invariant every done in -max_latitude..latitude {
-        every it in 171..=353 { is_charted(found, done, it, marks) }
-      }
-
-      invariant every it in 171..day { is_charted(found, latitude, it, marks) }
-
-      home = turned_to_fit(latitude, day, marks) else continue
-      widest = widest_gap(home, marks) else continue
-      if widest <= widest_charted_gap { found.push(Candidate { home, gap: widest }) }
-    }
-  }
-
-  found.sorted_by(candidate => candidate.gap)
-}

@@ -1,7 +1,6 @@
 // Which homes the player's clues have ruled out, though they may fit the marks.
 import ./calendar { Minute }
 import ./case { Case }
-import ./fit { Candidate }
 import ./room { nap_at }
 import ./sun { Home }
 import ./track { is_in_plain_view, is_same_answer, is_same_track }
@@ -28,11 +27,6 @@ pub fn extra_nap(model: Home, empty: [Minute]) -> Minute? {
   empty.filter(minute => is_in_plain_view(model, minute)).min()
 }
 
-// The candidates that the chart shows, in the order that they came.
-pub fn still_possible(found: [Candidate], case: Case, empty: [Minute]) -> List<Candidate> {
-  found.filter(it => not case.has_refused(it.home) and extra_nap(it.home, empty) is none)
-}
-
 // This gives the floor's 400 by 320 cm and the 25 cm afresh, so that a slip in the code's constants
 // can't pass unnoticed.
 spec fn naps_25_cm_from_every_wall(model: Home, minute: Minute) -> Bool {
@@ -49,23 +43,12 @@ pub spec fn is_ruled_out_by_snapshot(home: Home, case: Case, model: Home) -> Boo
   any snapshot in case.snapshots { rules_out(home, snapshot.minute, model) }
 }
 
-spec fn is_ruled_out(home: Home, case: Case, model: Home) -> Bool {
+pub spec fn is_ruled_out(home: Home, case: Case, model: Home) -> Bool {
   is_ruled_out_by_snapshot(home, case, model)
     or any paid in case.wrong_answers { is_same_answer(paid, model) }
 }
 
-// The chart shows each home that fits the marks, unless a snapshot or a wrong answer rules it out.
-pub proof fn chart_heeds_the_clues(home: Home, case: Case, found: [Candidate]) {
-  claim still_possible(found, case, empty_minutes(home, case))
-    == found.filter(it => not is_ruled_out(home, case, it.home))
-
-  empty = empty_minutes(home, case)
-  prove every it in found {
-    (extra_nap(it.home, empty) is none) == not is_ruled_out_by_snapshot(home, case, it.home)
-  }
-}
-
-// A candidate stands for its twin too, so the two have to be ruled out together.
+// On the chart a date stands for its twin too, so the two have to be ruled out together.
 pub proof fn twins_are_ruled_out_together(home: Home, case: Case, model: Home, twin: Home) {
   require is_same_answer(model, twin)
   claim is_ruled_out(home, case, model) == is_ruled_out(home, case, twin)
@@ -76,18 +59,4 @@ pub proof fn right_answers_stay_possible(home: Home, case: Case, answer: Home) {
   require is_same_track(home, answer)
   require every paid in case.wrong_answers { not is_same_track(home, paid) }
   claim extra_nap(answer, empty_minutes(home, case)) is none and not case.has_refused(answer)
-}
-
-// The chart gives nothing away: two homes that the snapshots can't tell apart get the same one.
-pub proof fn chart_keeps_the_secret(home: Home, other: Home, case: Case, found: [Candidate]) {
-  require every it in case.snapshots { nap_at(home, it.minute) == nap_at(other, it.minute) }
-  claim still_possible(found, case, empty_minutes(home, case))
-    == still_possible(found, case, empty_minutes(other, case))
-
-  // Each chart is `found` less what's ruled out, and both homes rule out the same.
-  chart_heeds_the_clues(home, case, found)
-  chart_heeds_the_clues(other, case, found)
-  prove every it in found {
-    is_ruled_out(home, case, it.home) == is_ruled_out(other, case, it.home)
-  }
 }

@@ -3,14 +3,11 @@ import widgets/dialog
 import ../art/chart { candidate_near, paint_chart }
 import ../dials
 import ../game
-import ../rules/fit { candidates }
-import ../rules/ruled_out { empty_minutes, still_possible }
 import ../rules/sun { Home }
 import ./picture { Picture, pointer_in }
 
 pub view ChartDialog(on.close) {
-  live fitting = candidates(game.marks)
-  live found = still_possible(@fitting, game.case, empty_minutes(game.puzzle.home, game.case))
+  live shown = game.chart.shown
 
   fn try_out(home: Home?) {
     dials.set(home else return)
@@ -20,9 +17,9 @@ pub view ChartDialog(on.close) {
   <dialog.Dialog class="roomy" aria-label="Navigator's chart" on.close={on.close()}>
     <h2>"Navigator's chart"</h2>
     <p>
-      if @fitting.is_empty() {
+      if not game.chart.has_any_fit {
         "No home on the dials fits these marks. Is each one on the cat?"
-      } else if @found.is_empty() {
+      } else if @shown.is_empty() {
         "No home is left, since your other clues rule out each one that fits these marks. Is every "
         "mark on the cat?"
       } else {
@@ -34,19 +31,19 @@ pub view ChartDialog(on.close) {
       class="stage"
       role="presentation"
       style.cursor="crosshair"
-      on.click={try_out(candidate_near(pointer_in(event, chart.width), @found))}
+      on.click={try_out(candidate_near(pointer_in(event, chart.width), @shown))}
     >
       <Picture
-        scene={(@found, dials.home)}
+        scene={(@shown, dials.home)}
         width={chart.width}
         height={chart.height}
         aria-label="Homes that fit the marks"
-        on.paint={paint_chart(value, @found, dials.home)}
+        on.paint={paint_chart(value, @shown, dials.home)}
       />
     </div>
     <footer>
       <button on.click={on.close()}>"Close"</button>
-      <button class="primary" disabled={@found.is_empty()} on.click={try_out(@found.first()?.home)}>
+      <button class="primary" disabled={@shown.is_empty()} on.click={try_out(@shown.first()?.home)}>
         "Try the best fit"
       </button>
     </footer>
