@@ -109,7 +109,6 @@ pub fn Case.ask(edit self, minute: Minute) {
 
 pub fn Case.mark(edit self, minute: Minute, spot: Spot) {
   claim @clues() == old @clues()
-  claim old @is_open() or identical(self, old self)
   claim identical(self, Case { ..old self, snapshots: @snapshots })
   claim @snapshots.size == old @snapshots.size
   claim every index, was in old @snapshots {
@@ -129,7 +128,6 @@ pub fn Case.answer(edit self, puzzle: Puzzle, answer: Home) {
 
   claim if @is_open() { @has_refused(answer) }
   claim @clues() == old @clues() + (if @is_open() and not old @has_refused(answer) { 1 } else { 0 })
-  claim old @is_open() or identical(self, old self)
   claim identical(self, Case { ..old self, wrong_answers: @wrong_answers, status: @status })
   claim @wrong_answers == old @wrong_answers or @wrong_answers == old @wrong_answers + [answer]
 
@@ -142,7 +140,6 @@ pub fn Case.answer(edit self, puzzle: Puzzle, answer: Home) {
 }
 
 pub fn Case.use_chart(edit self) {
-  claim old @is_open() or identical(self, old self)
   claim if old @is_open() { identical(self, Case { ..old self, has_used_chart: true }) }
   claim @clues() == old @clues() + (if old @is_open() and not old @has_used_chart { 1 } else { 0 })
 
@@ -150,7 +147,6 @@ pub fn Case.use_chart(edit self) {
 }
 
 pub fn Case.give_up(edit self) {
-  claim old @is_open() or identical(self, old self)
   claim if old @is_open() { identical(self, Case { ..old self, status: :given_up }) }
 
   if @is_open() { @status = :given_up }

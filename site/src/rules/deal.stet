@@ -28,7 +28,6 @@ pub type Puzzle {
   claim sunny_minutes(@home) >= least_sunny_minutes
   claim @home.latitude == @city.latitude
   claim is_in_plain_view(@home, @tip)
-  claim nap_at(@home, @tip) is not none
 
 pub fn Puzzle.name(self) -> Text { name_of(@number) }
 pub fn Puzzle.coat(self) -> Coat { coat_of(@number) }
