@@ -6,6 +6,7 @@ import ./helpers/readings { album, dials_of, pinned_in, text_of }
 
 with test_tabs
 
+// This is the example in README.md.
 test "pinning a mark is free, and sliding to the cat's latitude then wins three paws" {
   tab = open_tab("/")
   pin_miso(tab)
